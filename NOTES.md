@@ -1,0 +1,16 @@
+# Notes
+
+## Open questions
+SPEC.md is a short brief, so these are decisions that the owner may want to change.
+- **What is a glancing hit on a grid?** Here it's a ball on a diagonal that clips a ball beside its path. A ball that rolls straight passes its neighbors without touching them.
+- **Who lies farther when the nearest balls tie?** That's common on a grid, so the next nearest balls decide. If all of them tie, the sides take turns.
+- **Which throw is decisive?** The one in the last end from which the winner always had enough points on the ground to win the match. It can be the loser's own mistake.
+- **Does "without luck" allow a random pitch?** Here it doesn't. The player picks a numbered ground, and the same keys always give the same match.
+
+## What must always hold
+1. A collision never creates force.
+2. Every throw comes to rest, with each ball on a square of its own, and no ball is lost.
+3. The nearer ball wins, measured exactly by squared distance.
+4. The side lying farther from the target throws next, for as long as it has balls.
+5. Both sides get the same cards, and each card is thrown once in an end. The rival is no exception.
+6. Nothing is left to luck: a throw does just what its preview showed, and the replay shows just what happened.

@@ -1,0 +1,60 @@
+// Draws the pitch. A square is four cells wide and two tall, which looks square on a terminal.
+import extra/tui { Color, Frame, Style }
+import ./grid { Square, column_count, row_count }
+import ./ground { Ground }
+
+const square_width = 4
+const square_height = 2
+
+// The size of the picture, with its boards.
+pub const width = column_count * square_width + 2
+pub const height = row_count * square_height + 2
+
+const jack_color = Color.numbered(220)
+
+// What's drawn in one square, as its upper and lower row.
+type Glyph = [Str; square_height]
+
+pub fn draw_ground(edit frame: Frame, ground: Ground) {
+  draw_boards(edit frame)
+  for square in grid.all_squares() {
+    if ground.is_rough(square) {
+      draw_glyph(edit frame, ground, square, ["░░░░", "░░░░"], :numbered(137))
+    } else {
+      mark = if square.is_start() { " ›  " } else { " ·  " }
+      draw_glyph(edit frame, ground, square, [mark, "    "], :numbered(243))
+    }
+  }
+}
+
+pub fn draw_jack(edit frame: Frame, ground: Ground, square: Square) {
+  draw_glyph(edit frame, ground, square, [" ▄▄ ", " ▀▀ "], jack_color)
+}
+
+fn draw_boards(edit frame: Frame) {
+  wood = Style { color: :numbered(130) }
+  frame.put(0, 0, "▗{"▄".repeat(width - 2)}▖", wood)
+  frame.put(0, height - 1, "▝{"▀".repeat(width - 2)}▘", wood)
+  for row in 1..height - 1 {
+    frame.put(0, row, "▐", wood)
+    frame.put(width - 1, row, "▌", wood)
+  }
+}
+
+fn draw_glyph(edit frame: Frame, ground: Ground, square: Square, glyph: Glyph, color: Color) {
+  style = Style { color, background: gravel_color(ground, square) }
+  for line, text in glyph {
+    frame.put(1 + square.column * square_width, 1 + square.row * square_height + line, text, style)
+  }
+}
+
+// The checkered shades make it easier to count squares.
+fn gravel_color(ground: Ground, square: Square) -> Color {
+  is_light = (square.column + square.row) % 2 == 0
+  if ground.is_rough(square) { return :numbered(58) }
+  if square.is_start() {
+    return :numbered(if is_light { 235 } else { 234 })
+  }
+
+  :numbered(if is_light { 238 } else { 237 })
+}

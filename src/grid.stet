@@ -17,6 +17,14 @@ pub fn Square.shifted(self, right: Int, down: Int) -> Square? {
   Square { column: try Column.of(@column + right), row: try Row.of(@row + down) }
 }
 
+// One of the eight ways that a ball can travel.
+pub data Heading { right: Unit, down: Unit } where right != 0 or down != 0
+pub type Unit = Int where -1 <= it <= 1
+
+pub fn Heading.is_diagonal(self) -> Bool { @right != 0 and @down != 0 }
+
+pub fn Square.next(self, heading: Heading) -> Square? { @shifted(heading.right, heading.down) }
+
 pub fn all_squares() -> List<Square> {
   var squares = List<Square>()
   for column in 0..column_count {

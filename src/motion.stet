@@ -1,0 +1,91 @@
+// How a throw plays out, one step at a time. Force is measured in squares of smooth gravel.
+import ./grid { Heading, Square }
+import ./pitch { Pitch, Side }
+import ./throw { Throw }
+
+const smooth_cost = 1
+const rough_cost = 2
+const rebound_cost = 1
+
+pub type Force = Int where 0 <= it <= 9
+
+// Force that a ball has yet to spend.
+pub data Push { ball: Size, heading: Heading, force: Force }
+
+// What happened to the moving ball in one step.
+pub type Event =
+  | rolled
+  | stuck  // It had too little force to enter the rough.
+  | rebounded
+  | struck(Size)  // It hit this ball head-on.
+
+// A throw in progress. One ball moves at a time, and it's the one with the last push.
+pub type Motion { pub readonly pitch: Pitch, pub readonly pushes: List<Push> }
+  claim every push in @pushes { push.ball < @pitch.balls.size and push.force > 0 }
+
+pub fn Motion.new(take pitch: Pitch, side: Side, throw: Throw) -> Motion {
+  proved require pitch.is_free(throw.start)
+
+  // A throw starts with no more force than its card.
+  claim result.force() <= throw.strength
+
+  push = Push { ball: pitch.balls.size, heading: throw.direction.heading(), force: throw.strength }
+  pitch.add(side, throw.start)
+  Motion { pitch, pushes: [push] }
+}
+
+pub spec fn Motion.force(self) -> Int { @pushes.sum(push => push.force) }
+
+// Returns none once every ball is at rest.
+pub fn Motion.step(edit self) -> Event? {
+  claim (result is none) == (old @pushes).is_empty()
+
+  // A collision never creates force, and nor does anything else.
+  claim @force() <= (old self).force()
+
+  // A ball that's hit head-on inherits all of the unused distance.
+  claim if result is some(:struck(other)) {
+    (old @pushes).last() is some(push) and @pushes.last() == Push { ..push, ball: other }
+  }
+
+  push = try @pushes.pop()
+  from = @pitch.balls[push.ball].square
+  to = from.next(push.heading) else {
+    @give(push.ball, rebound(from, push.heading), push.force - rebound_cost)
+    return :rebounded
+  }
+
+  if @pitch.ball_at(to) is some(other) {
+    @give(other, push.heading, push.force)
+    return :struck(other)
+  }
+
+  cost = if @pitch.ground.is_rough(to) { rough_cost } else { smooth_cost }
+  if push.force < cost { return :stuck }
+  @pitch.move(push.ball, to)
+  @give(push.ball, push.heading, push.force - cost)
+  :rolled
+}
+
+fn Motion.give(edit self, ball: Size, heading: Heading, force: Force) {
+  proved require ball < @pitch.balls.size
+
+  if force > 0 { @pushes.push(Push { ball, heading, force }) }
+}
+
+// A board reverses the part of the heading that runs into it.
+fn rebound(from: Square, heading: Heading) -> Heading {
+  Heading {
+    right: if from.shifted(heading.right, 0) is none { -heading.right } else { heading.right },
+    down: if from.shifted(0, heading.down) is none { -heading.down } else { heading.down },
+  }
+}
+
+// Returns the pitch once the throw has come to rest.
+pub fn outcome(pitch: Pitch, side: Side, throw: Throw) -> Pitch {
+  proved require pitch.is_free(throw.start)
+
+  var motion = Motion.new(pitch, side, throw)
+  while not motion.pushes.is_empty() { _ = motion.step() }
+  motion.pitch
+}

@@ -1,0 +1,49 @@
+import ./sketch
+import ./throw { Direction, Strength }
+
+// Your ball starts in the first column.
+fn roll(row: Int, direction: Direction, strength: Strength) -> Throw {
+  Throw { start: sketch.at(0, row), direction, strength }
+}
+
+fn after(throw: Throw, lines: [Str]) -> List<Text> {
+  sketch.lines_of(outcome(sketch.pitch_of(lines), :you, throw), lines.size)
+}
+
+test "a ball crosses as many smooth squares as its card says" {
+  expect after(roll(0, :straight, 4), ["............"]) == ["....Y......."]
+  expect after(roll(0, :straight, 9), ["............"]) == [".........Y.."]
+}
+
+test "rough costs two, and a ball with only one left stops short of it" {
+  expect after(roll(0, :straight, 7), ["..##........"]) == ["..##.Y......"]
+  expect after(roll(0, :straight, 5), ["....#......."]) == ["....Y......."]
+  expect after(roll(0, :straight, 4), ["....#......."]) == ["...Y#......."]
+}
+
+test "a struck ball inherits the unused distance" {
+  expect after(roll(0, :straight, 7), [".....R......"]) == ["....Y...R..."]
+  expect after(roll(0, :straight, 7), [".....o#....."]) == ["....Y.#o...."]
+}
+
+test "a ball that runs out beside another doesn't move it" {
+  expect after(roll(0, :straight, 4), [".....R......"]) == ["....YR......"]
+}
+
+test "force passes through a cluster to its last ball" {
+  expect after(roll(0, :straight, 6), ["....RoY....."]) == ["...YRo...Y.."]
+  expect after(roll(0, :straight, 7), ["...R..o....."]) == ["..Y..R...o.."]
+}
+
+test "a rebound costs one" {
+  expect after(roll(1, :up, 4), ["", "", ""]) == ["............", "............", "...Y........"]
+  expect after(roll(0, :straight, 9), [".....R...R.."]) == ["....Y...R..R"]
+}
+
+test "force comes back through a cluster that touches the far board" {
+  expect after(roll(0, :straight, 9), [".......RRRRo"]) == ["....Y..RRRRo"]
+}
+
+test "a row that's full from board to board soaks up the force" {
+  expect after(roll(0, :straight, 9), [".RRRRRRYYYYo"]) == ["YRRRRRRYYYYo"]
+}

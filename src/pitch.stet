@@ -1,0 +1,54 @@
+// The balls as they lie on the ground.
+import ./grid { Square }
+import ./ground { Ground }
+
+pub type Side = you | rival
+
+pub fn Side.other(self) -> Side {
+  match self {
+    :you => :rival
+    :rival => :you
+  }
+}
+
+pub type Kind = jack | steel(Side)
+pub data Ball { kind: Kind, square: Square }
+
+// A ball is known by its position in `balls`, which never changes.
+pub type Pitch { pub readonly ground: Ground, pub readonly balls: List<Ball> }
+  claim @balls.size > 0 and @balls[0].kind == :jack
+  // No two balls are ever on the same square.
+  claim every a in 0..@balls.size {
+    every b in 0..a { @balls[a].square != @balls[b].square }
+  }
+
+pub fn Pitch.new(ground: Ground) -> Pitch {
+  Pitch { ground, balls: [Ball { kind: :jack, square: ground.jack }] }
+}
+
+pub fn Pitch.jack(self) -> Square { @balls[0].square }
+
+pub fn Pitch.ball_at(self, square: Square) -> Size? {
+  @balls.find_where(ball => ball.square == square)
+}
+
+pub fn Pitch.is_free(self, square: Square) -> Bool { @balls.all(ball => ball.square != square) }
+
+pub fn Pitch.add(edit self, side: Side, square: Square) {
+  proved require @is_free(square)
+
+  @balls.push(Ball { kind: :steel(side), square })
+}
+
+pub fn Pitch.move(edit self, ball: Size, square: Square) {
+  proved require ball < @balls.size and @is_free(square)
+
+  @balls[ball].square = square
+}
+
+// Whether `later` has the ground and all the balls of this pitch, wherever they've gone.
+pub spec fn Pitch.is_kept_in(self, later: Pitch) -> Bool {
+  later.ground == @ground
+    and later.balls.size >= @balls.size
+    and every ball in 0..@balls.size { later.balls[ball].kind == @balls[ball].kind }
+}

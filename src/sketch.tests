@@ -1,0 +1,38 @@
+// Pitches written as text, for tests. A line is a row, from the top, and what's left out is smooth.
+// `Y` is your ball, `R` the rival's, `o` the jack and `#` rough gravel.
+import ./grid { Square }
+import ./ground { Ground }
+import ./pitch { Pitch }
+
+pub fn at(column: Int, row: Int) -> Square { Square { column, row } }
+
+// If the sketch has no jack, it's out of the way at the bottom left.
+pub fn pitch_of(lines: [Str]) -> Pitch {
+  var ground = Ground.smooth(marked(lines, 'o').first() else at(0, 8))
+  for square in marked(lines, '#') { ground.roughen(square) }
+  var pitch = Pitch.new(ground)
+  for square in marked(lines, 'Y') { pitch.add(:you, square) }
+  for square in marked(lines, 'R') { pitch.add(:rival, square) }
+  pitch
+}
+
+fn marked(lines: [Str], mark: u8) -> List<Square> {
+  grid.all_squares()
+    .filter(square => lines.get(square.row) is some(line) and line.get(square.column) == mark)
+}
+
+// Writes the top rows of a pitch in the same way.
+pub fn lines_of(pitch: Pitch, row_count: Size) -> List<Text> {
+  List.filled_by(row_count, row => {
+    List.filled_by(grid.column_count, column => mark_at(pitch, at(column, row))).join("")
+  })
+}
+
+fn mark_at(pitch: Pitch, square: Square) -> Text {
+  ball = pitch.ball_at(square) else return if pitch.ground.is_rough(square) { "#" } else { "." }
+  match pitch.balls[ball].kind {
+    :jack => "o"
+    :steel(:you) => "Y"
+    :steel(:rival) => "R"
+  }
+}

@@ -17,7 +17,9 @@ pub type Event =
   | rolled
   | stuck  // It had too little force to enter the rough.
   | rebounded
-  | struck(Size)  // It hit this ball head-on.
+  | struck(Size)        // It hit this ball head-on.
+  | glanced(Size)       // It clipped this ball, and they share the force.
+  | wedged(Size, Size)  // It clipped two balls at once, which share the force.
 
 // A throw in progress. One ball moves at a time, and it's the one with the last push.
 pub type Motion { pub readonly pitch: Pitch, pub readonly pushes: List<Push> }
@@ -48,12 +50,17 @@ pub fn Motion.step(edit self) -> Event? {
     (old @pushes).last() is some(push) and @pushes.last() == Push { ..push, ball: other }
   }
 
+  // A glancing hit splits the force, and loses none of it.
+  claim if result is some(:glanced(_)) { @force() == (old self).force() }
+
   push = try @pushes.pop()
   from = @pitch.balls[push.ball].square
   to = from.next(push.heading) else {
     @give(push.ball, rebound(from, push.heading), push.force - rebound_cost)
     return :rebounded
   }
+
+  if push.heading.is_diagonal() and @clip(push, from) is some(event) { return event }
 
   if @pitch.ball_at(to) is some(other) {
     @give(other, push.heading, push.force)
@@ -65,6 +72,35 @@ pub fn Motion.step(edit self) -> Event? {
   @pitch.move(push.ball, to)
   @give(push.ball, push.heading, push.force - cost)
   :rolled
+}
+
+// A ball on a diagonal can't get past a ball in either square that its path cuts between. A
+// clipped ball is driven straight away from it. Returns none if both squares are free.
+fn Motion.clip(edit self, push: Push, from: Square) -> Event? {
+  proved require push.ball < @pitch.balls.size and push.heading.is_diagonal()
+
+  along = Heading { right: push.heading.right, down: 0 }
+  across = Heading { right: 0, down: push.heading.down }
+  match (@pitch.ball_beside(from, along), @pitch.ball_beside(from, across)) {
+    (none, none) => none
+    (some(other), none) => @glance(push, other, driven: along, deflected: across)
+    (none, some(other)) => @glance(push, other, driven: across, deflected: along)
+    (some(first), some(second)) => {
+      @give(second, across, push.force / 2)
+      @give(first, along, push.force / 2)
+      :wedged(first, second)
+    }
+  }
+}
+
+// The clipped ball gets the larger half, and moves first.
+fn Motion.glance(edit self, push: Push, other: Size, driven: Heading, deflected: Heading) -> Event {
+  proved require push.ball < @pitch.balls.size and other < @pitch.balls.size
+
+  kept = push.force / 2
+  @give(push.ball, deflected, kept)
+  @give(other, driven, push.force - kept)
+  :glanced(other)
 }
 
 fn Motion.give(edit self, ball: Size, heading: Heading, force: Force) {

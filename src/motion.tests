@@ -47,3 +47,84 @@ test "force comes back through a cluster that touches the far board" {
 test "a row that's full from board to board soaks up the force" {
   expect after(roll(0, :straight, 9), [".RRRRRRYYYYo"]) == ["YRRRRRRYYYYo"]
 }
+
+test "a glancing hit splits the force, and the clipped ball gets the larger half" {
+  before = [
+    "............",
+    "..R.........",
+    "............",
+    "............",
+  ]
+  expect after(roll(0, :down, 6), before) == [
+    "............",
+    ".....R......",
+    "............",
+    ".Y..........",
+  ]
+}
+
+test "a ball that's clipped from above is driven across the pitch" {
+  before = [
+    "............",
+    "............",
+    ".R..........",
+    "............",
+    "............",
+  ]
+  expect after(roll(0, :down, 5), before) == [
+    "............",
+    "...Y........",
+    "............",
+    "............",
+    ".R..........",
+  ]
+}
+
+test "a ball that's wedged between two stops, and an odd unit of force is lost" {
+  before = [
+    "............",
+    "..R.........",
+    ".o..........",
+    "............",
+    "............",
+  ]
+  expect after(roll(0, :down, 6), before) == [
+    "............",
+    ".Y..R.......",
+    "............",
+    "............",
+    ".o..........",
+  ]
+}
+
+test "a ball on a diagonal can also be hit head-on" {
+  before = [
+    "............",
+    "............",
+    "............",
+    "...R........",
+    "............",
+    "............",
+  ]
+  expect after(roll(0, :down, 4), before) == [
+    "............",
+    "............",
+    "..Y.........",
+    "............",
+    "............",
+    ".....R......",
+  ]
+}
+
+test "a ball that rolls straight passes its neighbors" {
+  before = [
+    "..R.........",
+    "............",
+    "..o.........",
+  ]
+  expect after(roll(1, :straight, 5), before) == [
+    "..R.........",
+    ".....Y......",
+    "..o.........",
+  ]
+}

@@ -1,5 +1,5 @@
 // The balls as they lie on the ground.
-import ./grid { Square }
+import ./grid { Heading, Square }
 import ./ground { Ground }
 
 pub type Side = you | rival
@@ -30,6 +30,10 @@ pub fn Pitch.jack(self) -> Square { @balls[0].square }
 
 pub fn Pitch.ball_at(self, square: Square) -> Size? {
   @balls.find_where(ball => ball.square == square)
+}
+
+pub fn Pitch.ball_beside(self, square: Square, heading: Heading) -> Size? {
+  @ball_at(try square.next(heading))
 }
 
 pub fn Pitch.is_free(self, square: Square) -> Bool { @balls.all(ball => ball.square != square) }

@@ -7,6 +7,9 @@ const smooth_cost = 1
 const rough_cost = 2
 const rebound_cost = 1
 
+// A lob flies for all of its card but this much, which it has left to roll.
+const run_after_lob = 2
+
 pub type Force = Int where 0 <= it <= 9
 
 // Force that a ball has yet to spend.
@@ -31,9 +34,25 @@ pub fn Motion.new(take pitch: Pitch, side: Side, throw: Throw) -> Motion {
   // A throw starts with no more force than its card.
   claim result.force() <= throw.strength
 
-  push = Push { ball: pitch.balls.size, heading: throw.direction.heading(), force: throw.strength }
-  pitch.add(side, throw.start)
+  (square, flown) = touchdown(pitch, throw)
+  heading = throw.direction.heading()
+  push = Push { ball: pitch.balls.size, heading, force: throw.strength - flown }
+  pitch.add(side, square)
   Motion { pitch, pushes: [push] }
+}
+
+// Returns where a throw meets the ground, and how many squares it has flown. If a lob's square is
+// taken or beyond a board, it drops on the last free square before that.
+pub fn touchdown(pitch: Pitch, throw: Throw) -> (Square, Force) {
+  if throw.delivery is :lob {
+    for distance in reverse 1..=throw.strength - run_after_lob {
+      if throw.square_at(distance) is some(square) and pitch.is_free(square) {
+        return (square, distance)
+      }
+    }
+  }
+
+  (throw.start, 0)
 }
 
 pub spec fn Motion.force(self) -> Int { @pushes.sum(push => push.force) }

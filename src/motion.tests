@@ -3,7 +3,11 @@ import ./throw { Direction, Strength }
 
 // Your ball starts in the first column.
 fn roll(row: Int, direction: Direction, strength: Strength) -> Throw {
-  Throw { start: sketch.at(0, row), direction, strength }
+  Throw { start: sketch.at(0, row), direction, strength, delivery: :roll }
+}
+
+fn lob(row: Int, direction: Direction, strength: Strength) -> Throw {
+  Throw { ..roll(row, direction, strength), delivery: :lob }
 }
 
 fn after(throw: Throw, lines: [Str]) -> List<Text> {
@@ -127,4 +131,20 @@ test "a ball that rolls straight passes its neighbors" {
     ".....Y......",
     "..o.........",
   ]
+}
+
+test "a lob clears balls and rough, and rolls its last two" {
+  expect after(lob(0, :straight, 8), ["..R.###....."]) == ["..R.###.Y..."]
+  expect after(lob(0, :straight, 8), [".......#...."]) == [".......Y...."]
+  expect after(lob(0, :straight, 8), ["...R...o...."]) == ["...R..Y..o.."]
+}
+
+test "a lob drops short of a square that's taken, and keeps the unused distance" {
+  expect after(lob(0, :straight, 8), ["......R....."]) == [".....Y...R.."]
+  expect after(lob(0, :straight, 8), [".....RR....."]) == ["....YR....R."]
+  expect after(lob(0, :straight, 4), [".RR........."]) == ["YR....R....."]
+}
+
+test "a lob drops at a board, and rebounds along the ground" {
+  expect after(lob(2, :up, 5), ["", ".R", ""]) == ["............", ".R..........", "....Y......."]
 }

@@ -12,4 +12,11 @@ pub table Direction | slope: grid.Unit {
 
 pub fn Direction.heading(self) -> Heading { Heading { right: 1, down: @slope } }
 
-pub data Throw { start: Square, direction: Direction, strength: Strength }
+pub type Delivery = roll | lob
+
+pub data Throw { start: Square, direction: Direction, strength: Strength, delivery: Delivery }
+
+// The square that's this far from the start, or none if a board is in the way.
+pub fn Throw.square_at(self, distance: Int) -> Square? {
+  @start.shifted(distance, distance * @direction.slope)
+}

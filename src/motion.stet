@@ -33,6 +33,7 @@ pub fn Motion.new(take pitch: Pitch, side: Side, throw: Throw) -> Motion {
 
   // A throw starts with no more force than its card.
   claim result.force() <= throw.strength
+  claim pitch_gains_ball(old pitch, result.pitch, side)
 
   (square, flown) = touchdown(pitch, throw)
   heading = throw.direction.heading()
@@ -57,6 +58,15 @@ pub fn touchdown(pitch: Pitch, throw: Throw) -> (Square, Force) {
 
 pub spec fn Motion.force(self) -> Int { @pushes.sum(push => push.force) }
 
+// Every step lowers this. One that spends no force either turns a diagonal push into straight ones,
+// or passes a push on to a ball that's further along its heading.
+spec fn Motion.unrest(self) -> Int {
+  push = @pushes.last() else return 0
+  square = @pitch.balls[push.ball].square
+  progress = square.column * push.heading.right + square.row * push.heading.down
+  100 * @force() + (if push.heading.is_diagonal() { 70 } else { 20 }) - progress
+}
+
 // Returns none once every ball is at rest.
 pub fn Motion.step(edit self) -> Event? {
   claim (result is none) == (old @pushes).is_empty()
@@ -71,6 +81,9 @@ pub fn Motion.step(edit self) -> Event? {
 
   // A glancing hit splits the force, and loses none of it.
   claim if result is some(:glanced(_)) { @force() == (old self).force() }
+
+  claim if result is not none { 0 <= @unrest() < (old self).unrest() }
+  claim @pitch.balls.size == old @pitch.balls.size and (old @pitch).is_kept_in(@pitch)
 
   push = try @pushes.pop()
   from = @pitch.balls[push.ball].square
@@ -140,7 +153,24 @@ fn rebound(from: Square, heading: Heading) -> Heading {
 pub fn outcome(pitch: Pitch, side: Side, throw: Throw) -> Pitch {
   proved require pitch.is_free(throw.start)
 
+  // Every throw comes to rest, and no ball is lost or changes sides.
+  claim terminates
+  claim never panics
+  claim pitch_gains_ball(pitch, result, side)
+
   var motion = Motion.new(pitch, side, throw)
-  while not motion.pushes.is_empty() { _ = motion.step() }
+  while not motion.pushes.is_empty() {
+    invariant pitch_gains_ball(pitch, motion.pitch, side)
+    decreases motion.unrest()
+
+    _ = motion.step()
+  }
+
   motion.pitch
+}
+
+pub spec fn pitch_gains_ball(before: Pitch, after: Pitch, side: Side) -> Bool {
+  before.is_kept_in(after)
+    and after.balls.size == before.balls.size + 1
+    and after.balls[before.balls.size].kind == :steel(side)
 }

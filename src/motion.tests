@@ -1,3 +1,4 @@
+import ./ground { Ground }
 import ./sketch
 import ./throw { Direction, Strength }
 
@@ -147,4 +148,59 @@ test "a lob drops short of a square that's taken, and keeps the unused distance"
 
 test "a lob drops at a board, and rebounds along the ground" {
   expect after(lob(2, :up, 5), ["", ".R", ""]) == ["............", ".R..........", "....Y......."]
+}
+
+// Balls and rough in the middle of the pitch, where they're likely to be hit.
+data Crowd { balls: List<Middle>, rough: List<Middle> }
+type Middle = Square where 2 <= it.column <= 7
+
+fn Crowd.pitch(self, flip: fn(Square) -> Square) -> Pitch {
+  var ground = Ground.smooth(flip(sketch.at(8, 3)))
+  for square in @rough { ground.roughen(flip(square)) }
+  var pitch = Pitch.new(ground)
+  for square in @balls {
+    if pitch.is_free(flip(square)) { pitch.add(:rival, flip(square)) }
+  }
+
+  pitch
+}
+
+fn mirrored(square: Square) -> Square { sketch.at(square.column, 8 - square.row) }
+
+test "the top of the pitch plays like the bottom" (crowd: Crowd) {
+  pitch = crowd.pitch(square => square)
+  flipped = crowd.pitch(square => mirrored(square))
+  for throw in throws_from_first_column() {
+    direction = Direction.all[2 - Int(throw.direction)]
+    reflection = Throw { ..throw, start: mirrored(throw.start), direction }
+    expect outcome(pitch, :you, throw).balls.map(ball => mirrored(ball.square))
+      == outcome(flipped, :you, reflection).balls.map(ball => ball.square)
+  }
+}
+
+test "all the balls together never travel farther than the card" (crowd: Crowd) {
+  pitch = crowd.pitch(square => square)
+  for throw in throws_from_first_column() {
+    starts = pitch.balls.map(ball => ball.square) + [throw.start]
+    var travel = 0
+    for index, ball in outcome(pitch, :you, throw).balls {
+      from = starts[index]
+      travel += max((ball.square.column - from.column).abs(), (ball.square.row - from.row).abs())
+    }
+
+    expect travel <= throw.strength
+  }
+}
+
+fn throws_from_first_column() -> List<Throw> {
+  var throws = List<Throw>()
+  for row in 0..9 {
+    for direction in Direction.all {
+      for strength in [4, 7, 9] {
+        throws += [roll(row, direction, strength), lob(row, direction, strength)]
+      }
+    }
+  }
+
+  throws
 }

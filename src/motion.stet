@@ -150,17 +150,17 @@ fn rebound(from: Square, heading: Heading) -> Heading {
 }
 
 // Returns the pitch once the throw has come to rest.
-pub fn outcome(pitch: Pitch, side: Side, throw: Throw) -> Pitch {
+pub fn outcome(take pitch: Pitch, side: Side, throw: Throw) -> Pitch {
   proved require pitch.is_free(throw.start)
 
   // Every throw comes to rest, and no ball is lost or changes sides.
   claim terminates
   claim never panics
-  claim pitch_gains_ball(pitch, result, side)
+  claim pitch_gains_ball(old pitch, result, side)
 
   var motion = Motion.new(pitch, side, throw)
   while not motion.pushes.is_empty() {
-    invariant pitch_gains_ball(pitch, motion.pitch, side)
+    invariant pitch_gains_ball(old pitch, motion.pitch, side)
     decreases motion.unrest()
 
     _ = motion.step()

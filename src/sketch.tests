@@ -3,8 +3,14 @@
 import ./grid { Square }
 import ./ground { Ground }
 import ./pitch { Pitch }
+import ./throw { Strength, Throw }
 
 pub fn at(column: Int, row: Int) -> Square { Square { column, row } }
+
+// A straight roll from the first column.
+pub fn straight(row: Int, strength: Strength) -> Throw {
+  Throw { start: at(0, row), direction: :straight, strength, delivery: :roll }
+}
 
 // If the sketch has no jack, it's out of the way at the bottom left.
 pub fn pitch_of(lines: [Str]) -> Pitch {

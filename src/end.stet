@@ -1,0 +1,92 @@
+// One end: each side throws its six cards, in the order that the lie of the balls dictates.
+import ./grid { Square }
+import ./ground { Ground }
+import ./measure
+import ./motion
+import ./pitch { Pitch, Side }
+import ./throw { Delivery, Direction, Strength, Throw }
+
+pub const all_cards: [Strength; 6] = [4, 5, 6, 7, 8, 9]
+
+// A throw that was made, and the pitch that it was made on.
+pub data Turn { side: Side, throw: Throw, before: Pitch }
+
+pub type End {
+  pub readonly opener: Side,
+  pub readonly pitch: Pitch,
+  pub readonly turns: List<Turn>,
+}
+  // Neither side throws a card twice.
+  claim every a in 0..@turns.size {
+    every b in 0..a {
+      @turns[a].side != @turns[b].side or @turns[a].throw.strength != @turns[b].throw.strength
+    }
+  }
+  // The pitch has the jack, and a ball for each throw.
+  claim @pitch.balls.size == @turns.size + 1
+
+pub fn End.new(ground: Ground, opener: Side) -> End {
+  End { opener, pitch: Pitch.new(ground), turns: [] }
+}
+
+pub fn End.holds_card(self, side: Side, card: Strength) -> Bool {
+  not @turns.any(turn => turn.side == side and turn.throw.strength == card)
+}
+
+pub fn End.cards(self, side: Side) -> List<Strength> {
+  all_cards.filter(card => @holds_card(side, card))
+}
+
+pub fn End.has_balls(self, side: Side) -> Bool { all_cards.any(card => @holds_card(side, card)) }
+
+// Returns the side that throws next, or none if the end is over.
+pub fn End.thrower(self) -> Side? {
+  // The side lying farther throws next, for as long as it has balls.
+  claim every side: Side {
+    if measure.lies_nearer(@pitch, side.other()) and @has_balls(side) { result == side }
+  }
+
+  // Nobody is asked to throw with no balls, and an end doesn't stop while someone has one.
+  claim if result is some(side) { @has_balls(side) }
+  claim if result is none {
+    every side: Side, card: Strength { not @holds_card(side, card) }
+  }
+
+  due_if_level = if @turns.last() is some(last) { last.side.other() } else { @opener }
+  due = if measure.holder(@pitch) is some(holder) { holder.other() } else { due_if_level }
+  if @has_balls(due) { due } else if @has_balls(due.other()) { due.other() } else { none }
+}
+
+pub fn End.can_start_at(self, square: Square) -> Bool {
+  square.is_start() and @pitch.is_free(square)
+}
+
+pub fn End.allows(self, side: Side, throw: Throw) -> Bool {
+  @thrower() == side and @holds_card(side, throw.strength) and @can_start_at(throw.start)
+}
+
+// All that a side could throw if it were its turn, with the weakest cards first. There's always a
+// free start, since there are more starting squares than balls.
+pub fn End.throws(self, side: Side) -> List<Throw> {
+  starts = grid.all_squares().filter(square => @can_start_at(square))
+  var throws = List<Throw>()
+  for strength in @cards(side) {
+    for delivery in Delivery.all {
+      for direction in Direction.all {
+        for start in starts { throws.push(Throw { start, direction, strength, delivery }) }
+      }
+    }
+  }
+
+  throws
+}
+
+pub fn End.play(edit self, side: Side, throw: Throw) {
+  require @allows(side, throw)
+  claim @turns == old @turns + [Turn { side, throw, before: old @pitch }]
+  claim @pitch == motion.outcome(old @pitch, side, throw)
+
+  turn = Turn { side, throw, before: @pitch }
+  @pitch = motion.outcome(@pitch, side, throw)
+  @turns.push(turn)
+}

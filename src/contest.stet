@@ -1,0 +1,65 @@
+// A match: ends are played until one side has enough points.
+import ./end { End, Turn }
+import ./ground { Ground, GroundNumber }
+import ./measure { Lead }
+import ./pitch { Pitch, Side }
+import ./throw { Throw }
+
+pub const points_to_win = 7
+
+pub type Contest {
+  pub readonly ground_number: GroundNumber,
+  // What each earlier end was worth, or none if it was level.
+  pub readonly earlier_ends: List<Lead?>,
+  pub readonly end: End,
+}
+
+pub fn Contest.new(ground_number: GroundNumber) -> Contest {
+  Contest { ground_number, earlier_ends: [], end: End.new(Ground.new(ground_number, 1), :you) }
+}
+
+pub fn Contest.end_number(self) -> Int { @earlier_ends.size + 1 }
+
+pub fn Contest.is_end_over(self) -> Bool { @end.thrower() is none }
+
+// An end counts as soon as its last ball has been thrown.
+pub fn Contest.score(self, side: Side) -> Int {
+  if @is_end_over() { @score_with(side, @end.pitch) } else { @earlier_points(side) }
+}
+
+// The side's score if this end were to finish with the balls lying like this.
+fn Contest.score_with(self, side: Side, pitch: Pitch) -> Int {
+  @earlier_points(side) + points_for(side, measure.lead(pitch))
+}
+
+fn Contest.earlier_points(self, side: Side) -> Int {
+  @earlier_ends.sum(lead => points_for(side, lead))
+}
+
+fn points_for(side: Side, lead: Lead?) -> Int {
+  if lead is some(found) and found.side == side { found.points } else { 0 }
+}
+
+pub fn Contest.winner(self) -> Side? { Side.all.first_where(side => @score(side) >= points_to_win) }
+
+pub fn Contest.play(edit self, side: Side, throw: Throw) {
+  // allow(slow-guard): checking that a throw is allowed looks at no more than 13 balls.
+  @end.play(side, throw)
+}
+
+// Whoever took an end opens the next. After a level one, the other side opens.
+pub fn Contest.start_next_end(edit self) {
+  require @is_end_over() and @winner() is none
+
+  lead = measure.lead(@end.pitch)
+  opener = lead?.side else @end.opener.other()
+  @earlier_ends.push(lead)
+  @end = End.new(Ground.new(@ground_number, @end_number()), opener)
+}
+
+// Returns the throw from which the winner always had enough on the ground to win the match, or none
+// if the match isn't over.
+pub fn Contest.decisive_turn(self) -> Turn? {
+  winner = try @winner()
+  @end.turns.last_where(turn => @score_with(winner, turn.before) < points_to_win)
+}

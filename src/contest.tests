@@ -1,0 +1,75 @@
+import random
+import ./motion
+import ./sketch { at, straight }
+
+// A match on smooth gravel in which you have these points already, and open the end.
+fn contest_at(points: Int) -> Contest {
+  end = End.new(Ground.smooth(at(7, 4)), :you)
+  Contest { ground_number: 1, earlier_ends: [Lead { side: :you, points }], end }
+}
+
+// Throws what's left of the end along the top and bottom boards, far from the jack.
+fn throw_away_the_rest(edit contest: Contest) {
+  while contest.end.thrower() is some(side) {
+    card = contest.end.cards(side).last() else panic("the thrower has no cards")
+    contest.play(side, straight(if side is :you { 0 } else { 8 }, card))
+  }
+}
+
+test "an end counts once it's over, and its winner opens the next on new gravel" {
+  var contest = contest_at(2)
+  contest.play(:you, straight(0, 9))
+  contest.play(:rival, straight(4, 6))
+  expect contest.score(:rival) == 0
+  throw_away_the_rest(edit contest)
+  expect contest.score(:you) == 2 and contest.score(:rival) == 1
+  expect contest.winner() is none and contest.decisive_turn() is none
+
+  contest.start_next_end()
+  expect contest.score(:you) == 2 and contest.score(:rival) == 1
+  expect contest.end == End.new(Ground.new(1, 3), :rival)
+}
+
+test "a level end scores nothing, and the other side opens the next" {
+  var contest = contest_at(2)
+  throw_away_the_rest(edit contest)
+  expect contest.score(:you) == 2 and contest.score(:rival) == 0
+  contest.start_next_end()
+  expect contest.end.opener == :rival
+}
+
+test "the decisive throw takes the lead for good, and needn't be the last" {
+  var contest = contest_at(6)
+  contest.play(:you, straight(2, 7))
+  contest.play(:rival, straight(5, 6))
+  contest.play(:you, straight(4, 6))
+  throw_away_the_rest(edit contest)
+  expect contest.winner() == :you and contest.decisive_turn() == contest.end.turns[2]
+}
+
+test "if one point isn't enough, the decisive throw is the one that adds the second" {
+  var contest = contest_at(5)
+  contest.play(:you, straight(4, 6))
+  for card in reverse end.all_cards { contest.play(:rival, straight(8, card)) }
+  contest.play(:you, straight(0, 9))
+  contest.play(:you, straight(3, 7))
+  throw_away_the_rest(edit contest)
+  expect contest.score(:you) == 7 and contest.decisive_turn()?.throw == straight(3, 7)
+}
+
+test "a match of any throws has one winner, and a throw that decided it" (seed: u32) {
+  var contest = Contest.new(1), rng = random.new(seed)
+  loop {
+    while contest.end.thrower() is some(side) {
+      contest.play(side, rng.choice(contest.end.throws(side)) else panic("there's no throw"))
+    }
+
+    if contest.winner() is not none { break }
+    contest.start_next_end()
+  }
+
+  winner = contest.winner() else panic("there's no winner")
+  turn = contest.decisive_turn() else panic("there's no decisive throw")
+  expect contest.score(winner) >= 7 and contest.score(winner.other()) < 7
+  expect measure.holder(motion.outcome(turn.before, turn.side, turn.throw)) == winner
+}

@@ -1,7 +1,7 @@
 // A match: ends are played until one side has enough points.
 import ./end { End, Turn }
 import ./ground { Ground, GroundNumber }
-import ./measure { Lead }
+import ./measure { Lead, points_for }
 import ./pitch { Pitch, Side }
 import ./throw { Throw }
 
@@ -36,14 +36,11 @@ fn Contest.earlier_points(self, side: Side) -> Int {
   @earlier_ends.sum(lead => points_for(side, lead))
 }
 
-fn points_for(side: Side, lead: Lead?) -> Int {
-  if lead is some(found) and found.side == side { found.points } else { 0 }
-}
-
 pub fn Contest.winner(self) -> Side? { Side.all.first_where(side => @score(side) >= points_to_win) }
 
 pub fn Contest.play(edit self, side: Side, throw: Throw) {
-  // allow(slow-guard): checking that a throw is allowed looks at no more than 13 balls.
+  proved require @end.allows(side, throw)
+
   @end.play(side, throw)
 }
 

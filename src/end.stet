@@ -68,6 +68,10 @@ pub fn End.allows(self, side: Side, throw: Throw) -> Bool {
 // All that a side could throw if it were its turn, with the weakest cards first. There's always a
 // free start, since there are more starting squares than balls.
 pub fn End.throws(self, side: Side) -> List<Throw> {
+  claim every throw in result {
+    @holds_card(side, throw.strength) and @can_start_at(throw.start)
+  }
+
   starts = grid.all_squares().filter(square => @can_start_at(square))
   var throws = List<Throw>()
   for strength in @cards(side) {
@@ -82,7 +86,7 @@ pub fn End.throws(self, side: Side) -> List<Throw> {
 }
 
 pub fn End.play(edit self, side: Side, throw: Throw) {
-  require @allows(side, throw)
+  proved require @allows(side, throw)
   claim @turns == old @turns + [Turn { side, throw, before: old @pitch }]
   claim @pitch == motion.outcome(old @pitch, side, throw)
 

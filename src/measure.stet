@@ -47,6 +47,10 @@ pub fn lead(pitch: Pitch) -> Lead? {
   Lead { side, points: max(points, 1) }
 }
 
+pub fn points_for(side: Side, lead: Lead?) -> Int {
+  if lead is some(found) and found.side == side { found.points } else { 0 }
+}
+
 pub fn holder(pitch: Pitch) -> Side? {
   claim if lies_nearer(pitch, :you) { result == :you }
   claim if lies_nearer(pitch, :rival) { result == :rival }

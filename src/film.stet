@@ -1,0 +1,74 @@
+// A throw as a series of scenes, for showing it step by step.
+import ./end { Turn }
+import ./grid { Square }
+import ./motion { Event, Force, Motion }
+import ./pitch { Kind, Pitch }
+
+pub type Action = released | flew | landed | moved(Event)
+
+// What one ball did, and how things stood after that. `force` is what the ball had left, including
+// any that it passed on. A ball in the air isn't on the pitch yet.
+pub data Scene { action: Action, ball: Kind, square: Square, force: Force, pitch: Pitch }
+
+pub fn Scene.is_hit(self) -> Bool { @action is :moved(:struck(_) | :glanced(_) | :wedged(_, _)) }
+
+pub fn Scene.is_airborne(self) -> Bool { @action is :released | :flew }
+
+pub fn scenes(turn: Turn) -> List<Scene> {
+  proved require turn.before.is_free(turn.throw.start)
+
+  // A film ends with the balls where the throw really leaves them.
+  tested claim result.last()?.pitch == motion.outcome(turn.before, turn.side, turn.throw)
+
+  throw = turn.throw
+  release = Scene {
+    action: :released,
+    ball: :steel(turn.side),
+    square: throw.start,
+    force: throw.strength,
+    pitch: turn.before,
+  }
+
+  var film: List<Scene> = [release], moving = Motion.new(turn.before, turn.side, throw)
+  (_, flown) = motion.touchdown(turn.before, throw)
+  for distance in 1..=flown {
+    square = throw.square_at(distance) else panic("a lob stays inside the boards")
+    aloft = Scene { ..release, action: :flew, square, force: throw.strength - distance }
+    film.push(
+      if distance < flown { aloft } else { Scene { ..aloft, action: :landed, pitch: moving.pitch } }
+    )
+  }
+
+  while next_scene(edit moving) is some(scene) { film.push(scene) }
+  film
+}
+
+fn next_scene(edit moving: Motion) -> Scene? {
+  push = try moving.pushes.last()
+  waiting = total_force(moving) - push.force
+  event = try moving.step()
+  ball = moving.pitch.balls[push.ball]
+  force = total_force(moving) - waiting
+  Scene { action: :moved(event), ball: ball.kind, square: ball.square, force, pitch: moving.pitch }
+}
+
+fn total_force(moving: Motion) -> Int { moving.pushes.sum(push => push.force) }
+
+// A film, and the scene of it that's on the screen.
+pub type Playback { pub readonly scenes: List<Scene>, pub readonly position: Size = 0 }
+
+pub fn Playback.new(turn: Turn) -> Playback {
+  proved require turn.before.is_free(turn.throw.start)
+
+  Playback { scenes: scenes(turn) }
+}
+
+pub fn Playback.current(self) -> read Scene { @scenes[@position] }
+
+pub fn Playback.so_far(self) -> [Scene] { @scenes[..@position + 1] }
+
+pub fn Playback.is_finished(self) -> Bool { @position + 1 == @scenes.size }
+
+pub fn Playback.advance(edit self) {
+  if not @is_finished() { @position += 1 }
+}

@@ -1,0 +1,66 @@
+// The commentary.
+import ./end { Turn }
+import ./film { Scene }
+import ./measure { Lead }
+import ./pitch { Kind, Side }
+
+// What a side threw, and what it hit first.
+pub fn summary(turn: Turn, scenes: [Scene]) -> Text {
+  verb = if turn.throw.delivery is :lob { "lobbed" } else { "rolled" }
+  article = if turn.throw.strength == 8 { "an" } else { "a" }
+  hit = if scenes.first_where(scene => scene.is_hit()) is some(scene) {
+    " into {target(scene)}"
+  } else {
+    ""
+  }
+
+  "{subject(turn.side)} {verb} {article} {turn.throw.strength}{hit}."
+}
+
+pub fn caption(scene: Scene) -> Text {
+  force = scene.force
+  deed = match scene.action {
+    :released => "sets off with a force of {force}"
+    :flew => "is in the air, with {force} left"
+    :landed => "lands with {force} left"
+    :moved(:rolled) if force == 0 => "comes to rest"
+    :moved(:rolled) if scene.pitch.ground.is_rough(scene.square) =>
+      "drags through the rough, with {force} left"
+    :moved(:rolled) => "rolls on, with {force} left"
+    :moved(:stuck) => "stops short of the rough"
+    :moved(:rebounded) if force == 0 => "stops at the board"
+    :moved(:rebounded) => "rebounds from the board, with {force} left"
+    :moved(:struck(_)) => "strikes {target(scene)}, which inherits {force}"
+    :moved(:glanced(_)) => "glances off {target(scene)}, and they split {force}"
+    :moved(:wedged(_, _)) => "wedges between two balls, which get {force / 2} each"
+  }
+
+  name = ball_name(scene.ball)
+  "{name[..1].upper_ascii()}{name[1..]} {deed}."
+}
+
+pub fn standing(lead: Lead?) -> Text {
+  found = lead else return "The sides lie level."
+  verb = if found.side is :you { "hold" } else { "holds" }
+  "{subject(found.side)} {verb} {found.points.with_noun("point", "points")}."
+}
+
+fn subject(side: Side) -> Str {
+  match side {
+    :you => "You"
+    :rival => "The rival"
+  }
+}
+
+fn target(scene: Scene) -> Str {
+  match scene.action {
+    :moved(:struck(ball) | :glanced(ball)) => ball_name(scene.pitch.balls[ball].kind)
+    else => "two balls"
+  }
+}
+
+table ball_name(kind: Kind) -> Str {
+  :jack          => "the jack"
+  :steel(:you)   => "your ball"
+  :steel(:rival) => "a rival ball"
+}

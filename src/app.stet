@@ -1,6 +1,103 @@
 // The state of the interface, and what the player can do to it.
-import ./ground { Ground }
+import ./contest { Contest }
+import ./end { Turn }
+import ./film { Playback }
+import ./grid { Square }
+import ./pitch { Side }
+import ./rival { Level }
+import ./throw { Direction, Strength, Throw }
+import ./words
 
-pub data App { ground: Ground }
+pub type Stage =
+  // Someone has to throw, or the end is over.
+  | at_rest
+  // The match as it will be is kept aside, so that the score doesn't give the throw away.
+  | throwing(Playback, Contest)
 
-pub fn App.new() -> App { App { ground: Ground.new(1, 1) } }
+pub data App {
+  level: Level = :regular,
+  contest: Contest,
+  stage: Stage = :at_rest,
+  // The throw that the player is setting up.
+  plan: Throw = first_plan,
+  last_throw: Text = "",
+}
+
+const first_plan = Throw {
+  start: Square { column: 0, row: 4 },
+  direction: :straight,
+  strength: 6,
+  delivery: :roll,
+}
+
+pub fn App.new() -> App { App { contest: Contest.new(1) } }
+
+pub fn App.is_turn_of(self, side: Side) -> Bool {
+  @stage is :at_rest and @contest.end.thrower() == side
+}
+
+pub fn App.move_start(edit self, right: Int, down: Int) {
+  if @plan.start.shifted(right, down) is some(square) and square.is_start() { @plan.start = square }
+}
+
+pub fn App.turn_direction(edit self) {
+  @plan.direction = match @plan.direction {
+    :straight => :up
+    :up => :down
+    :down => :straight
+  }
+}
+
+pub fn App.switch_delivery(edit self) {
+  @plan.delivery = match @plan.delivery {
+    :roll => :lob
+    :lob => :roll
+  }
+}
+
+pub fn App.pick_card(edit self, card: Strength) {
+  if @contest.end.holds_card(:you, card) { @plan.strength = card }
+}
+
+// Nothing happens if a ball is on the starting square, which the screen says.
+pub fn App.throw_as_planned(edit self) {
+  if @contest.end.allows(:you, @plan) { @begin_throw(:you, @plan) }
+}
+
+pub fn App.let_rival_throw(edit self) {
+  if @contest.end.thrower() == :rival {
+    @begin_throw(:rival, rival.choose(@contest.end, :rival, @level))
+  }
+}
+
+fn App.begin_throw(edit self, side: Side, throw: Throw) {
+  proved require @contest.end.allows(side, throw)
+
+  turn = Turn { side, throw, before: @contest.end.pitch }
+  playback = Playback.new(turn)
+  var next = @contest
+  next.play(side, throw)
+  @last_throw = words.summary(turn, playback.scenes)
+  @stage = :throwing(playback, next)
+}
+
+pub fn App.advance_throw(edit self) {
+  if edit @stage is :throwing(playback, _) and not playback.is_finished() {
+    playback.advance()
+  } else {
+    @finish_throw()
+  }
+}
+
+pub fn App.finish_throw(edit self) {
+  :throwing(_, next) = replace(edit @stage, :at_rest) else panic("no throw is under way")
+  @contest = next
+  cards = @contest.end.cards(:you)
+  if cards.min_by(card => (card - @plan.strength).abs()) is some(card) { @plan.strength = card }
+}
+
+pub fn App.start_next_end(edit self) {
+  @contest.start_next_end()
+  @plan = first_plan
+  @last_throw.clear()
+}

@@ -2,6 +2,9 @@
 import extra/tui { Color, Frame, Style }
 import ./grid { Square, column_count, row_count }
 import ./ground { Ground }
+import ./film { Playback }
+import ./pitch { Kind, Pitch }
+import ./throw { Direction, Throw }
 
 const square_width = 4
 const square_height = 2
@@ -10,12 +13,48 @@ const square_height = 2
 pub const width = column_count * square_width + 2
 pub const height = row_count * square_height + 2
 
-const jack_color = Color.numbered(220)
-
 // What's drawn in one square, as its upper and lower row.
 type Glyph = [Str; square_height]
 
-pub fn draw_ground(edit frame: Frame, ground: Ground) {
+pub table color_of(kind: Kind) -> Color {
+  :jack          => :numbered(220)
+  :steel(:you)   => :numbered(75)
+  :steel(:rival) => :numbered(203)
+}
+
+// The shapes differ too, for a terminal or an eye that doesn't tell the colors apart.
+table shape_of(kind: Kind) -> Glyph {
+  :jack          => [" ▄▄ ", " ▀▀ "]
+  :steel(:you)   => ["▄██▄", "▀██▀"]
+  :steel(:rival) => ["▄▀▀▄", "▀▄▄▀"]
+}
+
+pub table arrow(direction: Direction) -> Str {
+  :up       => "↗"
+  :straight => "→"
+  :down     => "↘"
+}
+
+pub fn draw_pitch(edit frame: Frame, pitch: Pitch) {
+  draw_ground(edit frame, pitch.ground)
+  for ball in pitch.balls { draw_ball(edit frame, pitch.ground, ball.kind, ball.square) }
+}
+
+// Marks the square that the player would throw from.
+pub fn draw_start(edit frame: Frame, pitch: Pitch, plan: Throw) {
+  label = if pitch.is_free(plan.start) { "{plan.strength}{arrow(plan.direction)}" } else { "××" }
+  draw_glyph(edit frame, pitch.ground, plan.start, ["╭{label}╮", "╰──╯"], color_of(:steel(:you)))
+}
+
+pub fn draw_playback(edit frame: Frame, playback: Playback) {
+  scene = playback.current()
+  draw_pitch(edit frame, scene.pitch)
+  if scene.is_airborne() {
+    draw_ball(edit frame, scene.pitch.ground, scene.ball, scene.square)
+  }
+}
+
+fn draw_ground(edit frame: Frame, ground: Ground) {
   draw_boards(edit frame)
   for square in grid.all_squares() {
     if ground.is_rough(square) {
@@ -27,8 +66,8 @@ pub fn draw_ground(edit frame: Frame, ground: Ground) {
   }
 }
 
-pub fn draw_jack(edit frame: Frame, ground: Ground, square: Square) {
-  draw_glyph(edit frame, ground, square, [" ▄▄ ", " ▀▀ "], jack_color)
+fn draw_ball(edit frame: Frame, ground: Ground, kind: Kind, square: Square) {
+  draw_glyph(edit frame, ground, square, shape_of(kind), color_of(kind))
 }
 
 fn draw_boards(edit frame: Frame) {

@@ -1,18 +1,106 @@
-// What the screen shows, and what each key does.
+// What the screen shows, and what each key does. The view runs again after every key or timer, so
+// it changes the state only inside a handler, such as `if ui.is_pressed(…)`.
 import extra/term_ui as ui
 import extra/tui { Style }
 import ./app { App }
+import ./end
+import ./film { Playback }
+import ./measure
 import ./picture
+import ./sidebar
+import ./words
 
-// This runs again after every key or timer, so change the state only inside a handler, such as
-// `if ui.is_pressed(…)` or `if ui.every(…)`.
+const rival_pause = 900ms
+const step_time = 90ms
+
+// The picture lingers on a hit, so that its caption can be read.
+const hit_time = 600ms
+
 pub fn show(edit app: App) {
-  ui.label(" Boules on Squared Gravel", style: Style { bold: true })
-  ui.canvas(:fixed(picture.width), :fixed(picture.height), (edit frame) => {
-    picture.draw_ground(edit frame, app.ground)
-    picture.draw_jack(edit frame, app.ground, app.ground.jack)
+  contest = app.contest
+  heading = "Boules on Squared Gravel · ground {contest.ground_number} · end {contest.end_number()}"
+  ui.label(" {heading}", style: Style { bold: true })
+  ui.row(height: :fixed(picture.height), gap: 2, () => {
+    show_pitch(app)
+    sidebar.show(app)
   })
 
-  if ui.is_pressed(:char('q'), help: "quit") { ui.quit() }
-  ui.key_help()
+  ui.column(padding: (1, 0), () => {
+    (first, second) = commentary(app)
+    ui.label(first)
+    ui.label(second, style: Style { bold: true })
+    handle_keys(edit app)
+    if ui.is_pressed(:char('q'), help: "quit") { ui.quit() }
+    ui.key_help()
+  })
+}
+
+fn show_pitch(app: App) {
+  ui.canvas(:fixed(picture.width), :fixed(picture.height), (edit frame) => {
+    if app.stage is :throwing(playback, _) { return picture.draw_playback(edit frame, playback) }
+    pitch = app.contest.end.pitch
+    picture.draw_pitch(edit frame, pitch)
+    if app.is_turn_of(:you) { picture.draw_start(edit frame, pitch, app.plan) }
+  })
+}
+
+// The two lines below the pitch: what has happened, and what comes next.
+fn commentary(app: App) -> (Text, Text) {
+  if app.stage is :throwing(playback, _) { return (live_caption(playback), "") }
+
+  contest = app.contest
+  lead = measure.lead(contest.end.pitch)
+  news = if contest.end.turns.is_empty() {
+    "Leave your balls nearest the yellow jack."
+  } else {
+    "{app.last_throw} {words.standing(lead)}"
+  }
+
+  prompt: Text = match contest.end.thrower() {
+    some(:you) if not contest.end.can_start_at(app.plan.start) =>
+      "A ball is on that starting square."
+    some(:you) => "Your throw."
+    some(:rival) => "The rival is thinking…"
+    none => words.result(contest)
+  }
+
+  (news, prompt)
+}
+
+// At full speed, only the hits last long enough to read.
+fn live_caption(playback: Playback) -> Text {
+  scenes = playback.so_far()
+  if scenes.last_where(scene => scene.is_hit()) is some(hit) { return words.caption(hit) }
+  words.caption(scenes[0])
+}
+
+fn handle_keys(edit app: App) {
+  if app.stage is :throwing(playback, _) {
+    delay = if playback.current().is_hit() { hit_time } else { step_time }
+    if ui.after("scene {playback.position}", delay) { return app.advance_throw() }
+    if ui.is_pressed(:char(' '), help: "skip") { app.finish_throw() }
+  } else if app.is_turn_of(:you) {
+    handle_planning_keys(edit app)
+  } else if app.is_turn_of(:rival) {
+    if ui.after("rival", rival_pause) or ui.is_pressed(:char(' '), help: "hurry") {
+      app.let_rival_throw()
+    }
+  } else if app.contest.winner() is none {
+    if ui.is_pressed(:char(' '), help: "next end") { app.start_next_end() }
+  }
+}
+
+// The sidebar lists these keys beside what they change.
+fn handle_planning_keys(edit app: App) {
+  if ui.is_pressed(:up) { app.move_start(0, -1) }
+  if ui.is_pressed(:down) { app.move_start(0, 1) }
+  if ui.is_pressed(:left) { app.move_start(-1, 0) }
+  if ui.is_pressed(:right) { app.move_start(1, 0) }
+  if ui.is_pressed(:char('d')) { app.turn_direction() }
+  if ui.is_pressed(:char('l')) { app.switch_delivery() }
+  for card in end.all_cards {
+    if ui.is_pressed(:char(Char(u8('0' + card)))) { app.pick_card(card) }
+  }
+
+  if ui.is_pressed(:enter, help: "throw") { app.throw_as_planned() }
 }

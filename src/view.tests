@@ -1,7 +1,86 @@
 // A Session runs the view with no terminal.
+import ./contest { Contest }
+import ./sketch { at }
+import ./throw { Throw }
 
-test "the screen shows the gravel and the jack" {
-  var app = App.new(), session = ui.Session.new((80, 24))
-  frame = session.render((edit provider) => with ui.View = edit provider { show(edit app) })
-  expect frame.text().contains("░░░░") and frame.text().contains(" ▄▄ ")
+const up = "\x1b[A"
+const down = "\x1b[B"
+const right = "\x1b[C"
+const left = "\x1b[D"
+
+type Player { app: App, session: ui.Session }
+
+// A player at the start of a match against the novice.
+fn Player.new() -> Player {
+  Player { app: App { level: :novice, contest: Contest.new(1) }, session: ui.Session.new((80, 24)) }
+}
+
+// Types these keys, and returns the screen.
+fn Player.press(edit self, keys: Str) -> Text {
+  @session.send_keys(keys)
+  frame = @session.render((edit provider) => with ui.View = edit provider { show(edit @app) })
+  frame.text()
+}
+
+// Lets time pass until the screen needs a key, and returns it.
+fn Player.watch(edit self) -> Text {
+  loop {
+    screen = @press("")
+    @session.advance(@session.next_timeout() else return screen)
+  }
+}
+
+// Plays the end out from whichever starting square is free.
+fn Player.finish_end(edit self) -> Text {
+  while @watch().contains("enter throw") {
+    @app.plan.start = @app.contest.end.throws(:you)[0].start
+    _ = @press("\r")
+  }
+
+  @watch()
+}
+
+test "a match opens with the gravel, the jack and both hands" {
+  var player = Player.new()
+  screen = player.press("")
+  expect screen.contains("░░░░") and screen.contains(" ▄▄ ") and screen.contains("Your throw.")
+  expect screen.count("4 5 6 7 8 9") == 2 and not screen.contains("…")
+}
+
+test "the keys choose a start, a direction, a card and a delivery" {
+  var player = Player.new()
+  expect player.press("{up}{up}{right}dd9l").contains("╭9↘╮")
+  expect player.app.plan == Throw { start: at(1, 2), direction: :down, strength: 9, delivery: :lob }
+}
+
+test "the start stays on the starting squares" {
+  var player = Player.new()
+  _ = player.press((down + right).repeat(12))
+  expect player.app.plan.start == at(1, 8)
+  _ = player.press((up + left).repeat(12))
+  expect player.app.plan.start == at(0, 0)
+}
+
+test "a throw is shown before it counts, and then the rival replies" {
+  var player = Player.new()
+  expect player.press("4\r").contains("Your ball sets off with a force of 4.")
+  expect player.app.contest.end.turns.is_empty()
+  expect player.press(" ").contains("You rolled a 4. You hold 1 point.")
+  expect player.watch().contains("The rival rolled")
+
+  // The 4 is spent.
+  _ = player.press("4")
+  expect player.app.plan.strength == 5
+}
+
+test "keys that are pressed out of turn throw nothing" {
+  var player = Player.new()
+  _ = player.press("\r\r9\r \r\r")
+  expect player.app.contest.end.turns.size == 1 and player.app.is_turn_of(:rival)
+}
+
+test "Space starts the next end once the last ball is at rest" {
+  var player = Player.new()
+  expect player.finish_end().contains("The rival takes the end.")
+  expect player.press(" ").contains("end 2")
 }

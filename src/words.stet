@@ -1,4 +1,5 @@
 // The commentary.
+import ./contest { Contest }
 import ./end { Turn }
 import ./film { Scene }
 import ./measure { Lead }
@@ -43,6 +44,20 @@ pub fn standing(lead: Lead?) -> Text {
   found = lead else return "The sides lie level."
   verb = if found.side is :you { "hold" } else { "holds" }
   "{subject(found.side)} {verb} {found.points.with_noun("point", "points")}."
+}
+
+// How an end that's over turned out, or the match if that's over too.
+pub fn result(contest: Contest) -> Text {
+  if contest.winner() is some(winner) {
+    verb = if winner is :you { "win" } else { "wins" }
+    return "{subject(winner)} {verb} the match, {contest.score(winner)} to {contest.score(winner.other())}!"
+  }
+
+  match measure.holder(contest.end.pitch) {
+    some(:you) => "You take the end."
+    some(:rival) => "The rival takes the end."
+    none => "Nobody scores in this end."
+  }
 }
 
 fn subject(side: Side) -> Str {

@@ -1,0 +1,57 @@
+// The column beside the pitch: each side's score, cards and distances, and the player's choices.
+import extra/term_ui as ui
+import extra/tui { Run, Style }
+import ./app { App }
+import ./contest { points_to_win }
+import ./end
+import ./measure
+import ./picture
+import ./pitch { Side }
+
+const muted = Style { dim: true }
+
+// A side's nearest few balls are the ones that matter, and the ones that fit.
+const distances_shown = 4
+
+pub fn show(app: App) {
+  ui.column(width: :fill, gap: 1, padding: (0, 1), () => {
+    show_side(app, :you, "You")
+    show_side(app, :rival, "Rival: {app.level.title}")
+    if app.is_turn_of(:you) { show_choices(app) }
+  })
+}
+
+fn show_side(app: App, side: Side, name: Str) {
+  color = picture.color_of(:steel(side))
+  score = app.contest.score(side)
+  nearest = measure.distances(app.contest.end.pitch, side)
+    .first_items(distances_shown)
+    .map(distance => "{distance}")
+  ui.column(() => {
+    ui.label("{if side is :you { "●" } else { "○" }} {name}", style: Style { color, bold: true })
+    show_field("score", [Run { text: "{score} of {points_to_win}", style: Style { bold: true } }])
+    show_field("cards", end.all_cards.flat_map(card => card_runs(app, side, card)))
+    show_field("distance²", [Run { text: nearest.join(" ") }])
+  })
+}
+
+fn card_runs(app: App, side: Side, card: Int) -> List<Run> {
+  if not app.contest.end.holds_card(side, card) { return [Run { text: "· ", style: muted }] }
+  is_picked = side is :you and app.is_turn_of(:you) and card == app.plan.strength
+  style = Style { color: picture.color_of(:steel(side)), reverse: is_picked }
+  [Run { text: "{card}", style }, Run { text: " " }]
+}
+
+fn show_choices(app: App) {
+  plan = app.plan
+  ui.column(() => {
+    show_field("arrows", [Run { text: "starting square" }])
+    show_field("d", [Run { text: "{picture.arrow(plan.direction)} {plan.direction.name}" }])
+    show_field("4 to 9", [Run { text: "card {plan.strength}" }])
+    show_field("l", [Run { text: plan.delivery.name }])
+  })
+}
+
+fn show_field(label: Str, value: List<Run>) {
+  ui.styled_text([Run { text: label.pad_end(10), style: muted }] + value, wraps: false)
+}

@@ -1,7 +1,7 @@
 // The state of the interface, and what the player can do to it.
 import ./contest { Contest }
 import ./end { Turn }
-import ./film { Playback }
+import ./film { Playback, Scene }
 import ./grid { Square }
 import ./pitch { Side }
 import ./rival { Level }
@@ -20,6 +20,8 @@ pub data App {
   stage: Stage = :at_rest,
   // The throw that the player is setting up.
   plan: Throw = first_plan,
+  // Whether the preview goes on past the first hit.
+  shows_outcome: Bool = false,
   last_throw: Text = "",
 }
 
@@ -57,6 +59,12 @@ pub fn App.switch_delivery(edit self) {
 
 pub fn App.pick_card(edit self, card: Strength) {
   if @contest.end.holds_card(:you, card) { @plan.strength = card }
+}
+
+// What the planned throw would do, or none if it can't be made now.
+pub fn App.preview(self) -> List<Scene>? {
+  if not (@is_turn_of(:you) and @contest.end.allows(:you, @plan)) { return none }
+  film.scenes(Turn { side: :you, throw: @plan, before: @contest.end.pitch })
 }
 
 // Nothing happens if a ball is on the starting square, which the screen says.

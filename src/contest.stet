@@ -15,7 +15,12 @@ pub type Contest {
 }
 
 pub fn Contest.new(ground_number: GroundNumber) -> Contest {
-  Contest { ground_number, earlier_ends: [], end: End.new(Ground.new(ground_number, 1), :you) }
+  Contest.on(ground_number, Ground.new(ground_number, 1))
+}
+
+// A match whose first end is played on this ground.
+pub fn Contest.on(ground_number: GroundNumber, first: Ground) -> Contest {
+  Contest { ground_number, earlier_ends: [], end: End.new(first, :you) }
 }
 
 pub fn Contest.end_number(self) -> Int { @earlier_ends.size + 1 }

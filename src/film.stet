@@ -2,15 +2,22 @@
 import ./end { Turn }
 import ./grid { Square }
 import ./motion { Event, Force, Motion }
-import ./pitch { Kind, Pitch }
+import ./pitch { Ball, Kind, Pitch }
 
 pub type Action = released | flew | landed | moved(Event)
 
 // What one ball did, and how things stood after that. `force` is what the ball had left, including
 // any that it passed on. A ball in the air isn't on the pitch yet.
-pub data Scene { action: Action, ball: Kind, square: Square, force: Force, pitch: Pitch }
+pub data Scene {
+  action: Action,
+  ball: Kind,
+  square: Square,
+  force: Force,
+  hit: List<Ball> = [],
+  pitch: Pitch,
+}
 
-pub fn Scene.is_hit(self) -> Bool { @action is :moved(:struck(_) | :glanced(_) | :wedged(_, _)) }
+pub fn Scene.is_hit(self) -> Bool { not @hit.is_empty() }
 
 pub fn Scene.is_airborne(self) -> Bool { @action is :released | :flew }
 
@@ -49,13 +56,33 @@ fn next_scene(edit moving: Motion) -> Scene? {
   event = try moving.step()
   ball = moving.pitch.balls[push.ball]
   force = total_force(moving) - waiting
-  Scene { action: :moved(event), ball: ball.kind, square: ball.square, force, pitch: moving.pitch }
+  hit: List<Ball> = match event {
+    :struck(other) | :glanced(other) => [moving.pitch.balls[other]]
+    :wedged(first, second) => [moving.pitch.balls[first], moving.pitch.balls[second]]
+    :rolled | :stuck | :rebounded => []
+  }
+
+  Scene {
+    action: :moved(event),
+    ball: ball.kind,
+    square: ball.square,
+    force,
+    hit,
+    pitch: moving.pitch,
+  }
 }
 
 fn total_force(moving: Motion) -> Int { moving.pushes.sum(push => push.force) }
 
+// The scenes up to and including the first hit.
+pub fn until_first_hit(scenes: [Scene]) -> [Scene] {
+  hit = scenes.find_where(scene => scene.is_hit()) else return scenes
+  scenes[..hit + 1]
+}
+
 // A film, and the scene of it that's on the screen.
 pub type Playback { pub readonly scenes: List<Scene>, pub readonly position: Size = 0 }
+  where position < scenes.size
 
 pub fn Playback.new(turn: Turn) -> Playback {
   proved require turn.before.is_free(turn.throw.start)

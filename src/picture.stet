@@ -2,7 +2,7 @@
 import extra/tui { Color, Frame, Style }
 import ./grid { Square, column_count, row_count }
 import ./ground { Ground }
-import ./film { Playback }
+import ./film { Scene }
 import ./pitch { Kind, Pitch }
 import ./throw { Direction, Throw }
 
@@ -43,15 +43,50 @@ pub fn draw_pitch(edit frame: Frame, pitch: Pitch) {
 // Marks the square that the player would throw from.
 pub fn draw_start(edit frame: Frame, pitch: Pitch, plan: Throw) {
   label = if pitch.is_free(plan.start) { "{plan.strength}{arrow(plan.direction)}" } else { "××" }
-  draw_glyph(edit frame, pitch.ground, plan.start, ["╭{label}╮", "╰──╯"], color_of(:steel(:you)))
+  draw_outline(edit frame, pitch.ground, plan.start, label)
 }
 
-pub fn draw_playback(edit frame: Frame, playback: Playback) {
-  scene = playback.current()
-  draw_pitch(edit frame, scene.pitch)
-  if scene.is_airborne() {
-    draw_ball(edit frame, scene.pitch.ground, scene.ball, scene.square)
+// Draws the last of these scenes, and the tracks that led to it.
+pub fn draw_scenes(edit frame: Frame, scenes: [Scene]) {
+  now = scenes[scenes.size - 1]
+  draw_pitch(edit frame, now.pitch)
+  draw_tracks(edit frame, now.pitch, scenes)
+  if now.is_airborne() {
+    draw_ball(edit frame, now.pitch.ground, now.ball, now.square)
   }
+
+  draw_impact(edit frame, now)
+}
+
+// Draws a throw's path over the pitch as it lies now, as far as the first hit.
+pub fn draw_path(edit frame: Frame, pitch: Pitch, scenes: [Scene]) {
+  path = film.until_first_hit(scenes)
+  last = path[path.size - 1]
+  draw_pitch(edit frame, pitch)
+  draw_tracks(edit frame, pitch, path)
+  draw_outline(edit frame, pitch.ground, last.square, " {last.force}")
+  draw_impact(edit frame, last)
+}
+
+// Each square that a ball has reached shows the force that it had left there.
+fn draw_tracks(edit frame: Frame, pitch: Pitch, scenes: [Scene]) {
+  for scene in scenes {
+    if scene.is_hit() or not pitch.is_free(scene.square) { continue }
+    mark = if scene.action is :flew { " ^  " } else { " {scene.force}  " }
+    draw_glyph(edit frame, pitch.ground, scene.square, [mark, "    "], color_of(scene.ball))
+  }
+}
+
+// Lights up the balls that a scene hits.
+fn draw_impact(edit frame: Frame, scene: Scene) {
+  for ball in scene.hit {
+    style = Style { color: color_of(ball.kind), background: :numbered(255) }
+    put_glyph(edit frame, ball.square, shape_of(ball.kind), style)
+  }
+}
+
+fn draw_outline(edit frame: Frame, ground: Ground, square: Square, label: Str) {
+  draw_glyph(edit frame, ground, square, ["╭{label}╮", "╰──╯"], color_of(:steel(:you)))
 }
 
 fn draw_ground(edit frame: Frame, ground: Ground) {
@@ -81,7 +116,10 @@ fn draw_boards(edit frame: Frame) {
 }
 
 fn draw_glyph(edit frame: Frame, ground: Ground, square: Square, glyph: Glyph, color: Color) {
-  style = Style { color, background: gravel_color(ground, square) }
+  put_glyph(edit frame, square, glyph, Style { color, background: gravel_color(ground, square) })
+}
+
+fn put_glyph(edit frame: Frame, square: Square, glyph: Glyph, style: Style) {
   for line, text in glyph {
     frame.put(1 + square.column * square_width, 1 + square.row * square_height + line, text, style)
   }

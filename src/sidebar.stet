@@ -45,10 +45,14 @@ fn card_runs(app: App, side: Side, card: Int) -> List<Run> {
 fn show_choices(app: App) {
   plan = app.plan
   ui.column(() => {
+    ui.label("Your throw", style: Style { bold: true })
     show_field("arrows", [Run { text: "starting square" }])
     show_field("d", [Run { text: "{picture.arrow(plan.direction)} {plan.direction.name}" }])
     show_field("4 to 9", [Run { text: "card {plan.strength}" }])
     show_field("l", [Run { text: plan.delivery.name }])
+    show_field("v", [
+      Run { text: if app.shows_outcome { "whole outcome" } else { "to first hit" } },
+    ])
   })
 }
 

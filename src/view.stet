@@ -37,9 +37,17 @@ pub fn show(edit app: App) {
 
 fn show_pitch(app: App) {
   ui.canvas(:fixed(picture.width), :fixed(picture.height), (edit frame) => {
-    if app.stage is :throwing(playback, _) { return picture.draw_playback(edit frame, playback) }
+    if app.stage is :throwing(playback, _) {
+      return picture.draw_scenes(edit frame, playback.so_far())
+    }
+
     pitch = app.contest.end.pitch
-    picture.draw_pitch(edit frame, pitch)
+    match app.preview() {
+      some(scenes) if app.shows_outcome => picture.draw_scenes(edit frame, scenes)
+      some(scenes) => picture.draw_path(edit frame, pitch, scenes)
+      none => picture.draw_pitch(edit frame, pitch)
+    }
+
     if app.is_turn_of(:you) { picture.draw_start(edit frame, pitch, app.plan) }
   })
 }
@@ -56,10 +64,10 @@ fn commentary(app: App) -> (Text, Text) {
     "{app.last_throw} {words.standing(lead)}"
   }
 
+  if app.preview() is some(scenes) { return (news, words.forecast(scenes, app.shows_outcome)) }
+
   prompt: Text = match contest.end.thrower() {
-    some(:you) if not contest.end.can_start_at(app.plan.start) =>
-      "A ball is on that starting square."
-    some(:you) => "Your throw."
+    some(:you) => "A ball is on that starting square."
     some(:rival) => "The rival is thinking…"
     none => words.result(contest)
   }
@@ -98,6 +106,7 @@ fn handle_planning_keys(edit app: App) {
   if ui.is_pressed(:right) { app.move_start(1, 0) }
   if ui.is_pressed(:char('d')) { app.turn_direction() }
   if ui.is_pressed(:char('l')) { app.switch_delivery() }
+  if ui.is_pressed(:char('v')) { app.shows_outcome = not app.shows_outcome }
   for card in end.all_cards {
     if ui.is_pressed(:char(Char(u8('0' + card)))) { app.pick_card(card) }
   }

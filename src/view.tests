@@ -1,5 +1,6 @@
 // A Session runs the view with no terminal.
 import ./contest { Contest }
+import ./ground { Ground }
 import ./sketch { at }
 import ./throw { Throw }
 
@@ -43,7 +44,7 @@ fn Player.finish_end(edit self) -> Text {
 test "a match opens with the gravel, the jack and both hands" {
   var player = Player.new()
   screen = player.press("")
-  expect screen.contains("░░░░") and screen.contains(" ▄▄ ") and screen.contains("Your throw.")
+  expect screen.contains("░░░░") and screen.contains(" ▄▄ ") and screen.contains("Your throw")
   expect screen.count("4 5 6 7 8 9") == 2 and not screen.contains("…")
 }
 
@@ -83,4 +84,40 @@ test "Space starts the next end once the last ball is at rest" {
   var player = Player.new()
   expect player.finish_end().contains("The rival takes the end.")
   expect player.press(" ").contains("end 2")
+}
+
+// A player whose end is on smooth gravel, with the jack here.
+fn Player.with_jack(column: Int, row: Int) -> Player {
+  var player = Player.new()
+  player.app.contest = Contest.on(1, Ground.smooth(at(column, row)))
+  player
+}
+
+test "the preview counts the force down to the first hit, and v shows the rest" {
+  var player = Player.with_jack(7, 4)
+  expect player.press("").contains("▐╭6→╮ 5   4   3   2   1  ╭ 0╮ ▄▄  ·   ·   ·   ·  ▌")
+  expect player.press("").contains("Your ball stops at distance² 1.")
+  expect player.press("8").contains("▐╭8→╮ 7   6   5   4   3  ╭ 2╮ ▄▄  ·   ·   ·   ·  ▌")
+  expect player.press("").contains("Your ball strikes the jack, which inherits 2.")
+  expect player.press("l").contains("▐╭8→╮ ^   ^   ^   ^   ^  ╭ 2╮ ▄▄  ·   ·   ·   ·  ▌")
+  expect player.press("v").contains("▐╭8→╮ ^   ^   ^   ^   ^  ▄██▄ ·   1   ▄▄  ·   ·  ▌")
+  expect player.press("").contains("After this throw: You hold 1 point.")
+}
+
+test "a starting square that's taken can't be thrown from" {
+  var player = Player.with_jack(0, 4)
+  expect player.press("\r").contains("A ball is on that starting square.")
+  expect player.app.is_turn_of(:you)
+}
+
+test "a throw does what its preview showed" (choices: [u16; 3]) {
+  var player = Player.new()
+  for choice in choices {
+    _ = player.watch()
+    throws = player.app.contest.end.throws(:you)
+    player.app.plan = throws[choice % throws.size]
+    scenes = player.app.preview() else panic("there's no preview")
+    _ = player.press("\r ")
+    expect player.app.contest.end.pitch == scenes.last()?.pitch
+  }
 }

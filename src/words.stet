@@ -33,11 +33,22 @@ pub fn caption(scene: Scene) -> Text {
     :moved(:rebounded) => "rebounds from the board, with {force} left"
     :moved(:struck(_)) => "strikes {target(scene)}, which inherits {force}"
     :moved(:glanced(_)) => "glances off {target(scene)}, and they split {force}"
-    :moved(:wedged(_, _)) => "wedges between two balls, which get {force / 2} each"
+    :moved(:wedged(_, _)) => "wedges between {target(scene)}, which get {force / 2} each"
   }
 
   name = ball_name(scene.ball)
   "{name[..1].upper_ascii()}{name[1..]} {deed}."
+}
+
+// What a planned throw would do first, or how it would leave the end.
+pub fn forecast(scenes: [Scene], shows_outcome: Bool) -> Text {
+  last = scenes[scenes.size - 1]
+  if shows_outcome {
+    return "After this throw: {standing(measure.lead(last.pitch))}"
+  }
+
+  if scenes.first_where(scene => scene.is_hit()) is some(hit) { return caption(hit) }
+  "Your ball stops at distance² {measure.squared_distance(last.square, last.pitch.jack())}."
 }
 
 pub fn standing(lead: Lead?) -> Text {
@@ -68,10 +79,7 @@ fn subject(side: Side) -> Str {
 }
 
 fn target(scene: Scene) -> Str {
-  match scene.action {
-    :moved(:struck(ball) | :glanced(ball)) => ball_name(scene.pitch.balls[ball].kind)
-    else => "two balls"
-  }
+  if scene.hit is [ball] { ball_name(ball.kind) } else { "two balls" }
 }
 
 table ball_name(kind: Kind) -> Str {

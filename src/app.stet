@@ -13,6 +13,8 @@ pub type Stage =
   | at_rest
   // The match as it will be is kept aside, so that the score doesn't give the throw away.
   | throwing(Playback, Contest)
+  // The match is over, and its decisive throw is being shown again.
+  | replaying(Playback, Turn)
 
 pub data App {
   level: Level = :regular,
@@ -102,6 +104,23 @@ pub fn App.finish_throw(edit self) {
   @contest = next
   cards = @contest.end.cards(:you)
   if cards.min_by(card => (card - @plan.strength).abs()) is some(card) { @plan.strength = card }
+}
+
+pub fn App.start_replay(edit self) {
+  turn = @contest.decisive_turn() else panic("a match that's been won has a decisive throw")
+  @stage = :replaying(Playback.new(turn), turn)
+}
+
+pub fn App.advance_replay(edit self) {
+  if edit @stage is :replaying(playback, _) { playback.advance() }
+}
+
+// The film that's on the screen, if there is one.
+pub fn App.playback(self) -> read Playback? {
+  match @stage {
+    :throwing(playback, _) | :replaying(playback, _) => playback
+    :at_rest => none
+  }
 }
 
 pub fn App.start_next_end(edit self) {

@@ -9,7 +9,7 @@ import ./throw { Delivery, Direction, Strength, Throw }
 pub const all_cards: [Strength; 6] = [4, 5, 6, 7, 8, 9]
 
 // A throw that was made, and the pitch that it was made on.
-pub data Turn { side: Side, throw: Throw, before: Pitch }
+pub data Turn { side: Side, throw: Throw, before: Pitch } where before.is_free(throw.start)
 
 pub type End {
   pub readonly opener: Side,

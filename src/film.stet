@@ -22,8 +22,6 @@ pub fn Scene.is_hit(self) -> Bool { not @hit.is_empty() }
 pub fn Scene.is_airborne(self) -> Bool { @action is :released | :flew }
 
 pub fn scenes(turn: Turn) -> List<Scene> {
-  proved require turn.before.is_free(turn.throw.start)
-
   // A film ends with the balls where the throw really leaves them.
   tested claim result.last()?.pitch == motion.outcome(turn.before, turn.side, turn.throw)
 
@@ -84,11 +82,7 @@ pub fn until_first_hit(scenes: [Scene]) -> [Scene] {
 pub type Playback { pub readonly scenes: List<Scene>, pub readonly position: Size = 0 }
   where position < scenes.size
 
-pub fn Playback.new(turn: Turn) -> Playback {
-  proved require turn.before.is_free(turn.throw.start)
-
-  Playback { scenes: scenes(turn) }
-}
+pub fn Playback.new(turn: Turn) -> Playback { Playback { scenes: scenes(turn) } }
 
 pub fn Playback.current(self) -> read Scene { @scenes[@position] }
 

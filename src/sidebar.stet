@@ -24,9 +24,14 @@ pub fn show(app: App) {
 fn show_side(app: App, side: Side, name: Str) {
   color = picture.color_of(:steel(side))
   score = app.contest.score(side)
-  nearest = measure.distances(app.contest.end.pitch, side)
-    .first_items(distances_shown)
-    .map(distance => "{distance}")
+  pitch = if app.stage is :replaying(playback, _) {
+    playback.current().pitch
+  } else {
+    app.contest.end.pitch
+  }
+
+  nearest =
+    measure.distances(pitch, side).first_items(distances_shown).map(distance => "{distance}")
   ui.column(() => {
     ui.label("{if side is :you { "●" } else { "○" }} {name}", style: Style { color, bold: true })
     show_field("score", [Run { text: "{score} of {points_to_win}", style: Style { bold: true } }])

@@ -3,7 +3,7 @@
 import extra/term_ui as ui
 import extra/tui { Style }
 import ./app { App }
-import ./end
+import ./end { Turn }
 import ./film { Playback }
 import ./measure
 import ./picture
@@ -15,6 +15,10 @@ const step_time = 90ms
 
 // The picture lingers on a hit, so that its caption can be read.
 const hit_time = 600ms
+
+const pause_before_replay = 3s
+const replay_step_time = 600ms
+const replay_hit_time = 1800ms
 
 pub fn show(edit app: App) {
   contest = app.contest
@@ -37,7 +41,7 @@ pub fn show(edit app: App) {
 
 fn show_pitch(app: App) {
   ui.canvas(:fixed(picture.width), :fixed(picture.height), (edit frame) => {
-    if app.stage is :throwing(playback, _) {
+    if app.playback() is some(playback) {
       return picture.draw_scenes(edit frame, playback.so_far())
     }
 
@@ -54,8 +58,24 @@ fn show_pitch(app: App) {
 
 // The two lines below the pitch: what has happened, and what comes next.
 fn commentary(app: App) -> (Text, Text) {
-  if app.stage is :throwing(playback, _) { return (live_caption(playback), "") }
+  match app.stage {
+    :throwing(playback, _) => (live_caption(playback), "")
+    :replaying(playback, turn) => replay_commentary(app, playback, turn)
+    :at_rest => resting_commentary(app)
+  }
+}
 
+fn replay_commentary(app: App, playback: Playback, turn: Turn) -> (Text, Text) {
+  scene = playback.current()
+  if not playback.is_finished() {
+    return (words.caption(scene), "Replay of the decisive throw")
+  }
+
+  story = "{words.summary(turn, playback.scenes)} {words.standing(measure.lead(scene.pitch))}"
+  (story, "That throw decided it. {words.result(app.contest)}")
+}
+
+fn resting_commentary(app: App) -> (Text, Text) {
   contest = app.contest
   lead = measure.lead(contest.end.pitch)
   news = if contest.end.turns.is_empty() {
@@ -87,6 +107,16 @@ fn handle_keys(edit app: App) {
     delay = if playback.current().is_hit() { hit_time } else { step_time }
     if ui.after("scene {playback.position}", delay) { return app.advance_throw() }
     if ui.is_pressed(:char(' '), help: "skip") { app.finish_throw() }
+  } else if app.stage is :replaying(playback, _) {
+    if not playback.is_finished() {
+      is_notable = playback.position == 0 or playback.current().is_hit()
+      delay = if is_notable { replay_hit_time } else { replay_step_time }
+      if ui.after("replay {playback.position}", delay) or ui.is_pressed(:char(' '), help: "step") {
+        return app.advance_replay()
+      }
+    }
+
+    if ui.is_pressed(:char('r'), help: "replay") { app.start_replay() }
   } else if app.is_turn_of(:you) {
     handle_planning_keys(edit app)
   } else if app.is_turn_of(:rival) {
@@ -95,6 +125,8 @@ fn handle_keys(edit app: App) {
     }
   } else if app.contest.winner() is none {
     if ui.is_pressed(:char(' '), help: "next end") { app.start_next_end() }
+  } else if ui.after("result", pause_before_replay) or ui.is_pressed(:char(' '), help: "replay") {
+    app.start_replay()
   }
 }
 

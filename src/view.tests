@@ -121,3 +121,21 @@ test "a throw does what its preview showed" (choices: [u16; 3]) {
     expect player.app.contest.end.pitch == scenes.last()?.pitch
   }
 }
+
+test "the match ends with a replay of the decisive throw" {
+  var player = Player.new(), screen = player.finish_end()
+  while screen.contains("next end") {
+    _ = player.press(" ")
+    screen = player.finish_end()
+  }
+
+  expect screen.contains("That throw decided it. The rival wins the match")
+  turn = player.app.contest.decisive_turn() else panic("there's no decisive throw")
+  turns = player.app.contest.end.turns
+  next = (turns.find(turn) else panic("it wasn't thrown")) + 1
+  after = turns.get(next)?.before else player.app.contest.end.pitch
+  expect player.app.playback()?.current().pitch == after
+
+  expect player.press("r").contains("Replay of the decisive throw")
+  expect player.app.playback()?.current().pitch == turn.before
+}

@@ -3,12 +3,15 @@ import ./contest { Contest }
 import ./end { Turn }
 import ./film { Playback, Scene }
 import ./grid { Square }
+import ./ground
 import ./pitch { Side }
 import ./rival { Level }
 import ./throw { Direction, Strength, Throw }
 import ./words
 
 pub type Stage =
+  // The player is choosing a rival and a ground.
+  | choosing
   // Someone has to throw, or the end is over.
   | at_rest
   // The match as it will be is kept aside, so that the score doesn't give the throw away.
@@ -19,7 +22,7 @@ pub type Stage =
 pub data App {
   level: Level = :regular,
   contest: Contest,
-  stage: Stage = :at_rest,
+  stage: Stage = :choosing,
   // The throw that the player is setting up.
   plan: Throw = first_plan,
   // Whether the preview goes on past the first hit.
@@ -35,6 +38,23 @@ const first_plan = Throw {
 }
 
 pub fn App.new() -> App { App { contest: Contest.new(1) } }
+
+pub fn App.change_level(edit self, by_steps: Int) {
+  @level = Level.all[(Int(@level) + by_steps).floor_mod(Level.all.size)]
+}
+
+// The grounds go round, from the last to the first.
+pub fn App.change_ground(edit self, by_steps: Int) {
+  @contest = Contest.new((@contest.ground_number - 1 + by_steps).floor_mod(ground.ground_count) + 1)
+}
+
+pub fn App.start_match(edit self) { @stage = :at_rest }
+
+// The next ground is offered, since the same one could be won by repeating the same keys.
+pub fn App.choose_again(edit self) {
+  self = App { level: @level, contest: @contest, shows_outcome: @shows_outcome }
+  @change_ground(1)
+}
 
 pub fn App.is_turn_of(self, side: Side) -> Bool {
   @stage is :at_rest and @contest.end.thrower() == side
@@ -119,7 +139,7 @@ pub fn App.advance_replay(edit self) {
 pub fn App.playback(self) -> read Playback? {
   match @stage {
     :throwing(playback, _) | :replaying(playback, _) => playback
-    :at_rest => none
+    :choosing | :at_rest => none
   }
 }
 

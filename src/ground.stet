@@ -2,7 +2,8 @@
 import random
 import ./grid { Square, column_count, row_count }
 
-pub type GroundNumber = Int where 1 <= it <= 99
+pub const ground_count = 99
+pub type GroundNumber = Int where 1 <= it <= ground_count
 
 pub data Ground { is_rough_at: [[Bool; row_count]; column_count], jack: Square }
 

@@ -7,6 +7,7 @@ import ./end
 import ./measure
 import ./picture
 import ./pitch { Side }
+import ./rival { Level }
 
 const muted = Style { dim: true }
 
@@ -15,10 +16,29 @@ const distances_shown = 4
 
 pub fn show(app: App) {
   ui.column(width: :fill, gap: 1, padding: (0, 1), () => {
+    if app.stage is :choosing { return show_menu(app) }
     show_side(app, :you, "You")
     show_side(app, :rival, "Rival: {app.level.title}")
     if app.is_turn_of(:you) { show_choices(app) }
   })
+}
+
+fn show_menu(app: App) {
+  ui.column(() => {
+    show_field("↑ ↓", [Run { text: "Rival", style: Style { bold: true } }])
+    for level in Level.all {
+      is_chosen = level == app.level
+      ui.label("{if is_chosen { "▸" } else { " " }} {level.title}", style: Style {
+        bold: is_chosen,
+      })
+    }
+  })
+
+  ui.text("The {app.level.name} {app.level.habit}.")
+  show_field("← →", [
+    Run { text: "Ground {app.contest.ground_number}", style: Style { bold: true } },
+  ])
+  ui.text("The first side to {points_to_win} points wins the match.")
 }
 
 fn show_side(app: App, side: Side, name: Str) {

@@ -59,6 +59,10 @@ fn show_pitch(app: App) {
 // The two lines below the pitch: what has happened, and what comes next.
 fn commentary(app: App) -> (Text, Text) {
   match app.stage {
+    :choosing => (
+      "Leave your steel balls nearest the yellow jack.",
+      "There's no aim and no luck: only the numbers count.",
+    )
     :throwing(playback, _) => (live_caption(playback), "")
     :replaying(playback, turn) => replay_commentary(app, playback, turn)
     :at_rest => resting_commentary(app)
@@ -79,7 +83,7 @@ fn resting_commentary(app: App) -> (Text, Text) {
   contest = app.contest
   lead = measure.lead(contest.end.pitch)
   news = if contest.end.turns.is_empty() {
-    "Leave your balls nearest the yellow jack."
+    words.opening(contest.end.opener)
   } else {
     "{app.last_throw} {words.standing(lead)}"
   }
@@ -103,7 +107,9 @@ fn live_caption(playback: Playback) -> Text {
 }
 
 fn handle_keys(edit app: App) {
-  if app.stage is :throwing(playback, _) {
+  if app.stage is :choosing {
+    handle_choosing_keys(edit app)
+  } else if app.stage is :throwing(playback, _) {
     delay = if playback.current().is_hit() { hit_time } else { step_time }
     if ui.after("scene {playback.position}", delay) { return app.advance_throw() }
     if ui.is_pressed(:char(' '), help: "skip") { app.finish_throw() }
@@ -117,6 +123,7 @@ fn handle_keys(edit app: App) {
     }
 
     if ui.is_pressed(:char('r'), help: "replay") { app.start_replay() }
+    if ui.is_pressed(:char('n'), help: "new match") { app.choose_again() }
   } else if app.is_turn_of(:you) {
     handle_planning_keys(edit app)
   } else if app.is_turn_of(:rival) {
@@ -128,6 +135,14 @@ fn handle_keys(edit app: App) {
   } else if ui.after("result", pause_before_replay) or ui.is_pressed(:char(' '), help: "replay") {
     app.start_replay()
   }
+}
+
+fn handle_choosing_keys(edit app: App) {
+  if ui.is_pressed(:up) { app.change_level(-1) }
+  if ui.is_pressed(:down) { app.change_level(1) }
+  if ui.is_pressed(:left) { app.change_ground(-1) }
+  if ui.is_pressed(:right) { app.change_ground(1) }
+  if ui.is_pressed(:enter, help: "play") { app.start_match() }
 }
 
 // The sidebar lists these keys beside what they change.

@@ -13,7 +13,10 @@ type Player { app: App, session: ui.Session }
 
 // A player at the start of a match against the novice.
 fn Player.new() -> Player {
-  Player { app: App { level: :novice, contest: Contest.new(1) }, session: ui.Session.new((80, 24)) }
+  Player {
+    app: App { level: :novice, contest: Contest.new(1), stage: :at_rest },
+    session: ui.Session.new((80, 24)),
+  }
 }
 
 // Types these keys, and returns the screen.
@@ -39,6 +42,15 @@ fn Player.finish_end(edit self) -> Text {
   }
 
   @watch()
+}
+
+test "the player chooses a rival and a ground" {
+  var player = Player { ..Player.new(), app: App.new() }
+  expect player.press("").contains("▸ Regular") and player.press("").contains("Ground 1")
+  expect player.press(left).contains("Ground 99")
+  expect player.press("{right}{right}{down}{down}{up}").contains("The champion plans")
+  screen = player.press("\r")
+  expect screen.contains("ground 2") and screen.contains("Rival: Champion")
 }
 
 test "a match opens with the gravel, the jack and both hands" {
@@ -138,4 +150,7 @@ test "the match ends with a replay of the decisive throw" {
 
   expect player.press("r").contains("Replay of the decisive throw")
   expect player.app.playback()?.current().pitch == turn.before
+
+  expect player.press("n").contains("Ground 2")
+  expect player.press("\r").count("0 of 7") == 2
 }

@@ -5,6 +5,11 @@ import ./film { Scene }
 import ./measure { Lead }
 import ./pitch { Kind, Side }
 
+pub table opening(opener: Side) -> Text {
+  :you   => "You open this end."
+  :rival => "The rival opens this end."
+}
+
 // What a side threw, and what it hit first.
 pub fn summary(turn: Turn, scenes: [Scene]) -> Text {
   verb = if turn.throw.delivery is :lob { "lobbed" } else { "rolled" }

@@ -27,6 +27,7 @@ pub data App {
   plan: Throw = first_plan,
   // Whether the preview goes on past the first hit.
   shows_outcome: Bool = false,
+  shows_rules: Bool = false,
   last_throw: Text = "",
 }
 

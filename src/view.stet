@@ -7,8 +7,12 @@ import ./end { Turn }
 import ./film { Playback }
 import ./measure
 import ./picture
+import ./rules
 import ./sidebar
 import ./words
+
+const min_columns = 80
+const min_rows = 24
 
 const rival_pause = 900ms
 const step_time = 90ms
@@ -20,7 +24,32 @@ const pause_before_replay = 3s
 const replay_step_time = 600ms
 const replay_hit_time = 1800ms
 
+// The match waits while it's out of sight, since its timers run only in `show_match`.
 pub fn show(edit app: App) {
+  ui.with_size((columns, rows) => {
+    if columns < min_columns or rows < min_rows {
+      ui.text("Boules needs a terminal of at least {min_columns} by {min_rows}.")
+      show_key_help()
+    } else if app.shows_rules {
+      rules.show()
+      if ui.is_pressed(:escape, help: "back") or ui.is_pressed(:char('?')) {
+        app.shows_rules = false
+      }
+
+      show_key_help()
+    } else {
+      show_match(edit app)
+    }
+  })
+}
+
+// This comes after the other keys, so that quitting is listed last.
+fn show_key_help() {
+  if ui.is_pressed(:char('q'), help: "quit") { ui.quit() }
+  ui.row(padding: (1, 0), () => ui.key_help())
+}
+
+fn show_match(edit app: App) {
   contest = app.contest
   heading = "Boules on Squared Gravel · ground {contest.ground_number} · end {contest.end_number()}"
   ui.label(" {heading}", style: Style { bold: true })
@@ -33,10 +62,11 @@ pub fn show(edit app: App) {
     (first, second) = commentary(app)
     ui.label(first)
     ui.label(second, style: Style { bold: true })
-    handle_keys(edit app)
-    if ui.is_pressed(:char('q'), help: "quit") { ui.quit() }
-    ui.key_help()
   })
+
+  handle_keys(edit app)
+  if ui.is_pressed(:char('?'), help: "rules") { app.shows_rules = true }
+  show_key_help()
 }
 
 fn show_pitch(app: App) {

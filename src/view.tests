@@ -1,4 +1,5 @@
 // A Session runs the view with no terminal.
+import random
 import ./contest { Contest }
 import ./ground { Ground }
 import ./sketch { at }
@@ -153,4 +154,31 @@ test "the match ends with a replay of the decisive throw" {
 
   expect player.press("n").contains("Ground 2")
   expect player.press("\r").count("0 of 7") == 2
+}
+
+test "the rules fit on the screen, and the match waits behind them" {
+  var player = Player.new()
+  _ = player.press("\r?")
+  screen = player.watch()
+  expect screen.contains("Cards") and screen.contains("wins.") and not screen.contains("…")
+  expect player.press("?").contains("Your ball sets off")
+}
+
+test "a terminal that's too small is told so, and q still quits" {
+  var player = Player.new()
+  player.session.resize(each((79, 24), (80, 23)))
+  expect player.press("\r").contains("at least 80 by 24") and player.app.is_turn_of(:you)
+  _ = player.press("q")
+  expect player.session.has_quit()
+}
+
+test "no order of keys and pauses breaks the screen" (seed: u32) {
+  var player = Player { ..Player.new(), app: App { ..App.new(), level: :novice } }
+  var rng = random.new(seed)
+  keys = ["\r", "\r", "\r", " ", " ", " ", left, right, "d", "l", "v", "4", "9", "?", "r", "n"]
+  for _ in 0..60 {
+    screen = player.press(keys[rng.below(keys.size)])
+    expect screen.contains("q quit") and screen.count("…") == screen.count("thinking…")
+    player.session.advance(500ms * rng.below(3))
+  }
 }

@@ -90,6 +90,11 @@ pub fn Playback.so_far(self) -> [Scene] { @scenes[..@position + 1] }
 
 pub fn Playback.is_finished(self) -> Bool { @position + 1 == @scenes.size }
 
+// The release, each hit and the final lie are worth lingering on.
+pub fn Playback.is_at_key_scene(self) -> Bool {
+  @position == 0 or @current().is_hit() or @is_finished()
+}
+
 pub fn Playback.advance(edit self) {
   if not @is_finished() { @position += 1 }
 }

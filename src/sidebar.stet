@@ -2,7 +2,6 @@
 import extra/term_ui as ui
 import extra/tui { Run, Style }
 import ./app { App }
-import ./contest { points_to_win }
 import ./end
 import ./measure
 import ./picture
@@ -38,7 +37,6 @@ fn show_menu(app: App) {
   show_field("← →", [
     Run { text: "Ground {app.contest.ground_number}", style: Style { bold: true } },
   ])
-  ui.text("The first side to {points_to_win} points wins the match.")
 }
 
 fn show_side(app: App, side: Side, name: Str) {
@@ -54,7 +52,7 @@ fn show_side(app: App, side: Side, name: Str) {
     measure.distances(pitch, side).first_items(distances_shown).map(distance => "{distance}")
   ui.column(() => {
     ui.label("{if side is :you { "●" } else { "○" }} {name}", style: Style { color, bold: true })
-    show_field("score", [Run { text: "{score} of {points_to_win}", style: Style { bold: true } }])
+    show_field("score", [Run { text: "{score}", style: Style { bold: true } }])
     show_field("cards", end.all_cards.flat_map(card => card_runs(app, side, card)))
     show_field("distance²", [Run { text: nearest.join(" ") }])
   })

@@ -3,6 +3,7 @@
 import extra/term_ui as ui
 import extra/tui { Style }
 import ./app { App }
+import ./contest { points_to_win }
 import ./end { Turn }
 import ./film { Playback }
 import ./measure
@@ -15,14 +16,12 @@ const min_columns = 80
 const min_rows = 24
 
 const rival_pause = 900ms
-const step_time = 90ms
-
-// The picture lingers on a hit, so that its caption can be read.
-const hit_time = 600ms
+const scene_time = 90ms
+const key_scene_time = 500ms
 
 const pause_before_replay = 3s
-const replay_step_time = 600ms
-const replay_hit_time = 1800ms
+const replay_scene_time = 600ms
+const replay_key_scene_time = 1800ms
 
 // The match waits while it's out of sight, since its timers run only in `show_match`.
 pub fn show(edit app: App) {
@@ -51,8 +50,8 @@ fn show_key_help() {
 
 fn show_match(edit app: App) {
   contest = app.contest
-  heading = "Boules on Squared Gravel · ground {contest.ground_number} · end {contest.end_number()}"
-  ui.label(" {heading}", style: Style { bold: true })
+  place = "ground {contest.ground_number} · end {contest.end_number()} · first to {points_to_win}"
+  ui.label(" Boules on Squared Gravel · {place}", style: Style { bold: true })
   ui.row(height: :fixed(picture.height), gap: 2, () => {
     show_pitch(app)
     sidebar.show(app)
@@ -137,34 +136,41 @@ fn live_caption(playback: Playback) -> Text {
 }
 
 fn handle_keys(edit app: App) {
-  if app.stage is :choosing {
-    handle_choosing_keys(edit app)
-  } else if app.stage is :throwing(playback, _) {
-    delay = if playback.current().is_hit() { hit_time } else { step_time }
-    if ui.after("scene {playback.position}", delay) { return app.advance_throw() }
-    if ui.is_pressed(:char(' '), help: "skip") { app.finish_throw() }
-  } else if app.stage is :replaying(playback, _) {
-    if not playback.is_finished() {
-      is_notable = playback.position == 0 or playback.current().is_hit()
-      delay = if is_notable { replay_hit_time } else { replay_step_time }
-      if ui.after("replay {playback.position}", delay) or ui.is_pressed(:char(' '), help: "step") {
+  match app.stage {
+    :choosing => handle_choosing_keys(edit app)
+    :throwing(playback, _) => {
+      delay = if playback.is_at_key_scene() { key_scene_time } else { scene_time }
+      if ui.after("scene {playback.position}", delay) { return app.advance_throw() }
+      if ui.is_pressed(:char(' '), help: "skip") { app.finish_throw() }
+    }
+    :replaying(playback, _) => {
+      delay = if playback.is_at_key_scene() { replay_key_scene_time } else { replay_scene_time }
+      if not playback.is_finished() and is_due("replay {playback.position}", delay, "step") {
         return app.advance_replay()
       }
-    }
 
-    if ui.is_pressed(:char('r'), help: "replay") { app.start_replay() }
-    if ui.is_pressed(:char('n'), help: "new match") { app.choose_again() }
-  } else if app.is_turn_of(:you) {
-    handle_planning_keys(edit app)
-  } else if app.is_turn_of(:rival) {
-    if ui.after("rival", rival_pause) or ui.is_pressed(:char(' '), help: "hurry") {
-      app.let_rival_throw()
+      if ui.is_pressed(:char('r'), help: "replay") { app.start_replay() }
+      if ui.is_pressed(:char('n'), help: "new match") { app.choose_again() }
     }
-  } else if app.contest.winner() is none {
-    if ui.is_pressed(:char(' '), help: "next end") { app.start_next_end() }
-  } else if ui.after("result", pause_before_replay) or ui.is_pressed(:char(' '), help: "replay") {
-    app.start_replay()
+    :at_rest => handle_resting_keys(edit app)
   }
+}
+
+fn handle_resting_keys(edit app: App) {
+  match app.contest.end.thrower() {
+    some(:you) => handle_planning_keys(edit app)
+    some(:rival) => if is_due("rival", rival_pause, "hurry") { app.let_rival_throw() }
+    none if app.contest.winner() is not none => if is_due("result", pause_before_replay, "replay") {
+      app.start_replay()
+    }
+    // This isn't Space, or a late attempt to skip the last throw would sweep its result away.
+    none => if ui.is_pressed(:char('n'), help: "next end") { app.start_next_end() }
+  }
+}
+
+// A pause that Space cuts short.
+fn is_due(timer: Str, delay: Duration, help: Str) -> Bool {
+  ui.after(timer, delay) or ui.is_pressed(:char(' '), help: help)
 }
 
 fn handle_choosing_keys(edit app: App) {

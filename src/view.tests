@@ -93,10 +93,11 @@ test "keys that are pressed out of turn throw nothing" {
   expect player.app.contest.end.turns.size == 1 and player.app.is_turn_of(:rival)
 }
 
-test "Space starts the next end once the last ball is at rest" {
+test "n starts the next end once the last ball is at rest" {
   var player = Player.new()
   expect player.finish_end().contains("The rival takes the end.")
-  expect player.press(" ").contains("end 2")
+  expect player.press(" \r").contains("end 1")
+  expect player.press("n").contains("end 2")
 }
 
 // A player whose end is on smooth gravel, with the jack here.
@@ -138,7 +139,7 @@ test "a throw does what its preview showed" (choices: [u16; 3]) {
 test "the match ends with a replay of the decisive throw" {
   var player = Player.new(), screen = player.finish_end()
   while screen.contains("next end") {
-    _ = player.press(" ")
+    _ = player.press("n")
     screen = player.finish_end()
   }
 
@@ -153,7 +154,7 @@ test "the match ends with a replay of the decisive throw" {
   expect player.app.playback()?.current().pitch == turn.before
 
   expect player.press("n").contains("Ground 2")
-  expect player.press("\r").count("0 of 7") == 2
+  expect player.press("\r").count("score     0") == 2
 }
 
 test "the rules fit on the screen, and the match waits behind them" {

@@ -66,7 +66,8 @@ pub fn standing(lead: Lead?) -> Text {
 pub fn result(contest: Contest) -> Text {
   if contest.winner() is some(winner) {
     verb = if winner is :you { "win" } else { "wins" }
-    return "{subject(winner)} {verb} the match, {contest.score(winner)} to {contest.score(winner.other())}!"
+    score = "{contest.score(winner)} to {contest.score(winner.other())}"
+    return "{subject(winner)} {verb} the match, {score}!"
   }
 
   match measure.holder(contest.end.pitch) {
@@ -84,7 +85,9 @@ fn subject(side: Side) -> Str {
 }
 
 fn target(scene: Scene) -> Str {
-  if scene.hit is [ball] { ball_name(ball.kind) } else { "two balls" }
+  [ball] = scene.hit else return "two balls"
+  if ball.kind != scene.ball { return ball_name(ball.kind) }
+  if ball.kind == :steel(:you) { "another of yours" } else { "another of the rival's" }
 }
 
 table ball_name(kind: Kind) -> Str {

@@ -21,3 +21,8 @@ test standing {
   Lead { side: :you, points: 1 }   => "You hold 1 point."
   Lead { side: :rival, points: 2 } => "The rival holds 2 points."
 }
+
+test "a side's own ball is called another" {
+  turn = Turn { side: :you, throw: straight(0, 8), before: pitch_of(["...Y"]) }
+  expect summary(turn, film.scenes(turn)) == "You rolled an 8 into another of yours."
+}

@@ -24,7 +24,8 @@ const replay_scene_time = 600ms
 const replay_key_scene_time = 1800ms
 
 // The match waits while it's out of sight, since its timers run only in `show_match`.
-pub fn show(edit app: App) {
+// The screen is the only port that it may use, so nothing in the game can draw on luck.
+pub fn show(edit app: App) uses ui.View {
   ui.with_size((columns, rows) => {
     if columns < min_columns or rows < min_rows {
       ui.text("Boules needs a terminal of at least {min_columns} by {min_rows}.")

@@ -14,3 +14,15 @@ SPEC.md is a short brief, so these are decisions that the owner may want to chan
 4. The side lying farther from the target throws next, for as long as it has balls.
 5. Both sides get the same cards, and each card is thrown once in an end. The rival is no exception.
 6. Nothing is left to luck: a throw does just what its preview showed, and the replay shows just what happened.
+
+## Other rules that a player would notice
+- The pitch is 12 squares by 9, with boards all round, so no ball goes out of play. The jack moves like any other ball.
+- A ball with 1 force left stops short of a rough square.
+- In a glancing hit, the clipped ball gets the larger half of an odd force. It finishes moving before the other ball goes on.
+- A ball on a diagonal that clips two balls at once stops. Each of them gets half of its force, rounded down.
+- A ball on a diagonal rebounds from a board before it clips a ball, and clips a ball before it hits one head-on.
+- In a tie-break, any ball beats no ball. If every ball ties, the side that didn't just throw goes next, and an end that finishes that way scores nothing.
+- The player opens the match. Whoever took an end opens the next, and after a level end the other side opens.
+- Each end has its own rough and its own place for the jack, which follow from the ground's number and the end's.
+- A new match offers the next ground. Nothing is saved, and q quits at once.
+- The match waits while the rules are shown or the terminal is too small.

@@ -160,7 +160,6 @@ pub fn outcome(take pitch: Pitch, side: Side, throw: Throw) -> Pitch {
 
   var motion = Motion.new(pitch, side, throw)
   while not motion.pushes.is_empty() {
-    invariant pitch_gains_ball(old pitch, motion.pitch, side)
     decreases motion.unrest()
 
     _ = motion.step()

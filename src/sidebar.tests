@@ -1,0 +1,89 @@
+import ./contest { Contest }
+import ./film { Playback }
+import ./ground { Ground }
+import ./sketch { at, straight }
+
+fn lines_of(app: App) -> List<Text> {
+  var session = ui.Session.new((28, picture.height))
+  frame = session.render((edit provider) => with ui.View = edit provider { show(app) })
+  frame.text().trim().lines().map(line => "{line.trim()}")
+}
+
+// The jack is at (7, 4). You've thrown a ball to (9, 2), and the rival to (4, 1) and then (6, 4).
+fn app_in_play() -> App {
+  var contest = Contest.on(1, Ground.smooth(at(7, 4)))
+  contest.play(:you, straight(2, 9))
+  contest.play(:rival, straight(1, 4))
+  contest.play(:rival, straight(4, 6))
+  App { level: :champion, contest, stage: :at_rest }
+}
+
+// The rest of the balls go along the top and bottom boards, so the rival takes one point.
+fn app_after_end() -> App {
+  var app = app_in_play()
+  while app.contest.end.thrower() is some(side) {
+    card = app.contest.end.cards(side).last() else panic("the thrower has no cards")
+    app.contest.play(side, straight(if side is :you { 0 } else { 8 }, card))
+  }
+
+  app
+}
+
+test "each side has its own cards and distances, and the player's choices follow" {
+  expect lines_of(app_in_play()) == [
+    "● You",
+    "score     0",
+    "cards     4 5 6 7 8 ·",
+    "distance² 8",
+    "",
+    "○ Rival: Champion",
+    "score     0",
+    "cards     · 5 · 7 8 9",
+    "distance² 1 18",
+    "",
+    "Your throw",
+    "arrows    starting square",
+    "d         → straight",
+    "4 to 9    card 6",
+    "l         roll",
+    "v         to first hit",
+  ]
+}
+
+test "each side has its own score, and its nearest four distances" {
+  expect lines_of(app_after_end()) == [
+    "● You",
+    "score     0",
+    "cards     · · · · · ·",
+    "distance² 8 16 17 17",
+    "",
+    "○ Rival: Champion",
+    "score     1",
+    "cards     · · · · · ·",
+    "distance² 1 16 17 18",
+  ]
+}
+
+test "the choices follow the plan" {
+  var app = app_in_play()
+  app.turn_direction()
+  app.pick_card(8)
+  app.switch_delivery()
+  app.shows_outcome = true
+  expect lines_of(app).last_items(4)
+    == ["d         ↗ up", "4 to 9    card 8", "l         lob", "v         whole outcome"]
+}
+
+test "in a replay, the distances are those of the scene on the screen" {
+  var app = app_after_end()
+  turn = app.contest.end.turns[2]
+  app.stage = :replaying(Playback.new(turn), turn)
+  expect distance_lines(app) == ["distance² 8", "distance² 18"]
+
+  for _ in 0..5 { app.advance_replay() }
+  expect distance_lines(app) == ["distance² 8", "distance² 4 18"]
+}
+
+fn distance_lines(app: App) -> List<Text> {
+  lines_of(app).filter(line => line.starts_with("distance²"))
+}

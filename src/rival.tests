@@ -40,6 +40,26 @@ test "the novice only rolls straight" {
   expect end.turns.all(turn => turn.throw.direction is :straight and turn.throw.delivery is :roll)
 }
 
+test "the regular never misses a throw that would hold more points" (choices: [u16; 9]) {
+  var end = End.new(Ground.new(1, choices[0]), :you)
+  for choice in choices {
+    side = end.thrower() else panic("the end stopped early")
+    throws = end.throws(side)
+    end.play(side, throws[choice % throws.size])
+  }
+
+  side = end.thrower() else panic("the end stopped early")
+  best = end.throws(side).map(throw => points_after(end, side, throw)).max()
+  expect points_after(end, side, choose(end, side, :regular)) == best
+}
+
+// What the side would hold after this throw, which is negative if the other side holds the end.
+fn points_after(take end: End, side: Side, throw: Throw) -> Int {
+  end.play(side, throw)
+  lead = measure.lead(end.pitch) else return 0
+  if lead.side == side { lead.points } else { -lead.points }
+}
+
 test "each level beats the one below" {
   set_time_limit(120s)
   expect margin(:regular, :novice, 6) >= 6

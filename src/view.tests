@@ -2,6 +2,7 @@
 import random
 import ./contest { Contest }
 import ./ground { Ground }
+import ./rival { Level }
 import ./sketch { at }
 import ./throw { Throw }
 
@@ -52,6 +53,23 @@ test "the player chooses a rival and a ground" {
   expect player.press("{right}{right}{down}{down}{up}").contains("The champion plans")
   screen = player.press("\r")
   expect screen.contains("ground 2") and screen.contains("Rival: Champion")
+}
+
+test "the rival plays at the level that was chosen" {
+  set_time_limit(120s)
+  var replies = List<Throw>()
+  for (keys, level) in [(up, Level.novice), ("", Level.regular), (down, Level.champion)] {
+    var player = Player { ..Player.new(), app: App.new() }
+    _ = player.press("{keys}\r9\r ")
+    before = copy player.app.contest.end
+    _ = player.press("  ")
+    reply = player.app.contest.end.turns[1].throw
+    expect reply == rival.choose(before, :rival, level)
+    replies.push_unique(reply)
+  }
+
+  // Otherwise this opening couldn't tell the levels apart.
+  expect replies.size == 3
 }
 
 test "a match opens with the gravel, the jack and both hands" {

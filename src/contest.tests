@@ -38,6 +38,16 @@ test "a level end scores nothing, and the other side opens the next" {
   expect contest.end.opener == :rival
 }
 
+test "every end is laid out for the ground that was chosen" (number: GroundNumber) {
+  var contest = Contest.new(number)
+  for end_number in 1..=4 {
+    expect contest.end.pitch == Pitch.new(Ground.new(number, end_number))
+    throw_away_the_rest(edit contest)
+    if contest.winner() is not none { break }
+    contest.start_next_end()
+  }
+}
+
 test "the decisive throw takes the lead for good, and needn't be the last" {
   var contest = contest_at(6)
   contest.play(:you, straight(2, 7))

@@ -102,6 +102,22 @@ test "a ball that's wedged between two stops, and an odd unit of force is lost" 
   ]
 }
 
+test "of two balls that are clipped at once, the one that's driven along the pitch moves first" {
+  // Both forces rebound to the wedged ball. The one from the far board comes first and knocks it
+  // aside, so the jack rolls into the square that it left. In the other order, the jack would stay
+  // put and knock it down a row.
+  before = [
+    "......o.....",
+    ".......RRRRR",
+    "............",
+  ]
+  expect after(Throw { ..roll(6, :up, 9), start: sketch.at(1, 6) }, before) == [
+    "............",
+    ".....YoRRRRR",
+    "............",
+  ]
+}
+
 test "a ball on a diagonal can also be hit head-on" {
   before = [
     "............",

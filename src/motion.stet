@@ -1,5 +1,6 @@
 // How a throw plays out, one step at a time. Force is measured in squares of smooth gravel.
 import ./grid { Heading, Square }
+import ./laws
 import ./pitch { Pitch, Side }
 import ./throw { Throw }
 
@@ -81,6 +82,11 @@ pub fn Motion.step(edit self) -> Event? {
 
   // A glancing hit splits the force, and loses none of it.
   claim if result is some(:glanced(_)) { @force() == (old self).force() }
+
+  // Whatever is in the way is hit, and a ball pays for each square that it moves.
+  claim if result is some(event) { laws.is_due(event, old self) }
+  claim if result is some(event) { laws.moves_balls(event, old self, self) }
+  claim if result is some(event) { laws.passes_force(event, old self, self) }
 
   claim if result is not none { 0 <= @unrest() < (old self).unrest() }
   claim @pitch.balls.size == old @pitch.balls.size and (old @pitch).is_kept_in(@pitch)

@@ -3,6 +3,30 @@
 import ./grid { Heading, Square }
 import ./motion { Event, Motion, Push }
 import ./pitch { Pitch }
+import ./throw { Throw }
+
+// Whether the throw's ball is on the ground where it should be, and about to roll with the rest of
+// its card. A lob lands on the farthest free square that leaves it 2 or more.
+pub spec fn is_launch(throw: Throw, before: Pitch, after: Motion) -> Bool {
+  [push] = after.pushes else return false
+  down = match throw.direction {
+    :up => -1
+    :straight => 0
+    :down => 1
+  }
+
+  Square { column, row } = throw.start
+  reach = if throw.delivery is :lob { throw.strength - 2 } else { 0 }
+  flown = throw.strength - push.force
+  0 <= flown <= reach
+    and is_push(push, Share { ball: before.balls.size, right: 1, down, force: push.force })
+    and is_at(after.pitch, push.ball, column + flown, row + flown * down)
+    and (every index, ball in before.balls { after.pitch.balls.get(index) == ball })
+    and every farther in flown + 1..=reach {
+      not is_inside(column + farther, row + farther * down)
+        or is_taken(before, column + farther, row + farther * down)
+    }
+}
 
 // Whether this is what lies in the moving ball's way. Only one event ever fits.
 pub spec fn is_due(event: Event, before: Motion) -> Bool {

@@ -35,6 +35,7 @@ pub fn Motion.new(take pitch: Pitch, side: Side, throw: Throw) -> Motion {
   // A throw starts with no more force than its card.
   claim result.force() <= throw.strength
   claim pitch_gains_ball(old pitch, result.pitch, side)
+  claim laws.is_launch(throw, old pitch, result)
 
   (square, flown) = touchdown(pitch, throw)
   heading = throw.direction.heading()

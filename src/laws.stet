@@ -98,6 +98,59 @@ pub spec fn passes_force(event: Event, before: Motion, after: Motion) -> Bool {
     and every index, due in passed { is_push(after.pushes[waiting + index], due) }
 }
 
+// How many squares all the balls now lie from where they began, counting a diagonal step as one.
+pub spec fn travel(throw: Throw, before: Pitch, after: Pitch) -> Int {
+  range_list(0, before.balls.size + 1).sum(ball => travel_of(ball, throw, before, after))
+}
+
+spec fn travel_of(ball: Int, throw: Throw, before: Pitch, after: Pitch) -> Int {
+  from = before.balls.get(ball)?.square else throw.start
+  to = after.balls.get(ball)?.square else from
+  max((to.column - from.column).abs(), (to.row - from.row).abs())
+}
+
+// If the other balls lie still, only this one adds to the travel.
+proof fn one_ball_travels(ball: Int, throw: Throw, before: Pitch, was: Pitch, now: Pitch) {
+  require 0 <= ball <= before.balls.size
+  require every other in 0..=before.balls.size {
+    other == ball or travel_of(other, throw, before, was) == travel_of(other, throw, before, now)
+  }
+
+  claim travel(throw, before, now) - travel_of(ball, throw, before, now)
+    == travel(throw, before, was) - travel_of(ball, throw, before, was)
+
+  sum_differs_at(
+    range_list(0, before.balls.size + 1),
+    ball,
+    other => travel_of(other, throw, before, now),
+    other => travel_of(other, throw, before, was),
+  )
+}
+
+pub proof fn launch_pays(throw: Throw, before: Pitch, after: Motion) {
+  require is_launch(throw, before, after)
+
+  claim travel(throw, before, after.pitch) + after.force() == throw.strength
+
+  sum_bounds(
+    range_list(0, before.balls.size + 1),
+    ball => travel_of(ball, throw, before, before),
+    0,
+    0,
+  )
+  one_ball_travels(before.balls.size, throw, before, before, after.pitch)
+}
+
+pub proof fn step_pays(event: Event, throw: Throw, before: Pitch, was: Motion, now: Motion) {
+  require was.pitch.balls.size == before.balls.size + 1 and moves_balls(event, was, now)
+
+  claim travel(throw, before, now.pitch) <= travel(throw, before, was.pitch) + Int(event is :rolled)
+
+  if was.pushes.last() is some(push) {
+    one_ball_travels(push.ball, throw, before, was.pitch, now.pitch)
+  }
+}
+
 spec data Share { ball: Int, right: Int, down: Int, force: Int }
 
 // A ball with no force is at rest.

@@ -88,6 +88,7 @@ pub fn Motion.step(edit self) -> Event? {
   claim if result is some(event) { laws.is_due(event, old self) }
   claim if result is some(event) { laws.moves_balls(event, old self, self) }
   claim if result is some(event) { laws.passes_force(event, old self, self) }
+  claim if result is some(:rolled) { @force() < (old self).force() }
 
   claim if result is not none { 0 <= @unrest() < (old self).unrest() }
   claim @pitch.balls.size == old @pitch.balls.size and (old @pitch).is_kept_in(@pitch)
@@ -165,11 +166,21 @@ pub fn outcome(take pitch: Pitch, side: Side, throw: Throw) -> Pitch {
   claim never panics
   claim pitch_gains_ball(old pitch, result, side)
 
+  // Whatever they hit, all the balls together never travel farther than the card.
+  claim laws.travel(throw, old pitch, result) <= throw.strength
+
+  spec before = pitch
   var motion = Motion.new(pitch, side, throw)
+  proof laws.launch_pays(throw, before, motion)
   while not motion.pushes.is_empty() {
+    invariant pitch_gains_ball(before, motion.pitch, side)
+    invariant laws.travel(throw, before, motion.pitch) + motion.force() <= throw.strength
     decreases motion.unrest()
 
-    _ = motion.step()
+    spec was = motion
+    if motion.step() is some(event) {
+      proof laws.step_pays(event, throw, before, was, motion)
+    }
   }
 
   motion.pitch

@@ -23,7 +23,16 @@ pub fn Scene.is_airborne(self) -> Bool { @action is :released | :flew }
 
 pub fn scenes(turn: Turn) -> List<Scene> {
   // A film ends with the balls where the throw really leaves them.
-  tested claim result.last()?.pitch == motion.outcome(turn.before, turn.side, turn.throw)
+  claim result.last()?.pitch == motion.outcome(turn.before, turn.side, turn.throw)
+
+  // It starts from the pitch as it was, and shows every step on the ground, in order.
+  claim result.first()?.pitch == turn.before
+  claim lies_shown(result) == Motion.new(turn.before, turn.side, turn.throw).course()
+
+  // Nothing on the ground moves while the ball is in the air.
+  claim every scene in result {
+    if scene.is_airborne() { scene.pitch == turn.before }
+  }
 
   throw = turn.throw
   release = Scene {
@@ -36,7 +45,11 @@ pub fn scenes(turn: Turn) -> List<Scene> {
 
   var film: List<Scene> = [release], moving = Motion.new(turn.before, turn.side, throw)
   (_, flown) = motion.touchdown(turn.before, throw)
+  spec launch = moving
   for distance in 1..=flown {
+    invariant lies_shown(film) == []
+    invariant film.first() == release
+
     square = throw.square_at(distance) else panic("a lob stays inside the boards")
     aloft = Scene { ..release, action: :flew, square, force: throw.strength - distance }
     film.push(
@@ -44,11 +57,29 @@ pub fn scenes(turn: Turn) -> List<Scene> {
     )
   }
 
-  while next_scene(edit moving) is some(scene) { film.push(scene) }
+  while next_scene(edit moving) is some(scene) {
+    invariant moving.force() <= 9
+    invariant lies_shown(film) + moving.course() == launch.course()
+    invariant film.first() == release
+    invariant film.last()?.pitch == moving.pitch or moving == launch
+    invariant launch.course().last() == (moving.course().last() else moving.pitch)
+
+    film.push(scene)
+  }
+
   film
 }
 
+spec fn lies_shown(scenes: [Scene]) -> [Pitch] {
+  scenes.filter(scene => scene.action is :moved(_)).map(scene => scene.pitch)
+}
+
 fn next_scene(edit moving: Motion) -> Scene? {
+  proved require moving.force() <= 9
+  claim (result is none) == (old moving).pushes.is_empty()
+  claim moving == motion.stepped(old moving)
+  claim if result is some(scene) { scene.action is :moved(_) and scene.pitch == moving.pitch }
+
   push = try moving.pushes.last()
   waiting = total_force(moving) - push.force
   event = try moving.step()

@@ -62,7 +62,7 @@ pub spec fn Motion.force(self) -> Int { @pushes.sum(push => push.force) }
 
 // Every step lowers this. One that spends no force either turns a diagonal push into straight ones,
 // or passes a push on to a ball that's further along its heading.
-spec fn Motion.unrest(self) -> Int {
+pub spec fn Motion.unrest(self) -> Int {
   push = @pushes.last() else return 0
   square = @pitch.balls[push.ball].square
   progress = square.column * push.heading.right + square.row * push.heading.down
@@ -112,6 +112,28 @@ pub fn Motion.step(edit self) -> Event? {
   @pitch.move(push.ball, to)
   @give(push.ball, push.heading, push.force - cost)
   :rolled
+}
+
+// The motion one step on. Claims use this, since they can't call a method that edits.
+pub fn stepped(take motion: Motion) -> Motion {
+  // This keeps the list of pushes short, which shows that the call returns.
+  proved require motion.force() <= 9
+
+  claim terminates
+  claim never panics
+  claim result.force() <= 9
+  claim if not (old motion).pushes.is_empty() { 0 <= result.unrest() < (old motion).unrest() }
+
+  _ = motion.step()
+  motion
+}
+
+// How the balls lie after each of the steps that are left.
+pub spec fn Motion.course(self) -> [Pitch] {
+  require @force() <= 9
+  decreases max(@unrest(), 0)
+
+  if @pushes.is_empty() { [] } else { [stepped(self).pitch] + stepped(self).course() }
 }
 
 // A ball on a diagonal can't get past a ball in either square that its path cuts between. A
@@ -169,12 +191,18 @@ pub fn outcome(take pitch: Pitch, side: Side, throw: Throw) -> Pitch {
   // Whatever they hit, all the balls together never travel farther than the card.
   claim laws.travel(throw, old pitch, result) <= throw.strength
 
+  // A film goes through the same steps.
+  claim result == Motion.new(old pitch, side, throw).course().last()
+
   spec before = pitch
   var motion = Motion.new(pitch, side, throw)
+  spec launch = motion
   proof laws.launch_pays(throw, before, motion)
   while not motion.pushes.is_empty() {
     invariant pitch_gains_ball(before, motion.pitch, side)
     invariant laws.travel(throw, before, motion.pitch) + motion.force() <= throw.strength
+    invariant motion.force() <= 9
+    invariant launch.course().last() == (motion.course().last() else motion.pitch)
     decreases motion.unrest()
 
     spec was = motion

@@ -86,16 +86,33 @@ pub fn App.pick_card(edit self, card: Strength) {
 
 // What the planned throw would do, or none if it can't be made now.
 pub fn App.preview(self) -> List<Scene>? {
+  claim (result is not none) == (@stage is :at_rest and @contest.end.allows(:you, @plan))
+
   if not (@is_turn_of(:you) and @contest.end.allows(:you, @plan)) { return none }
   film.scenes(Turn { side: :you, throw: @plan, before: @contest.end.pitch })
 }
 
 // Nothing happens if a ball is on the starting square, which the screen says.
 pub fn App.throw_as_planned(edit self) {
+  // The throw is shown just as its preview was, and leaves the balls where that ended.
+  claim if (old self).preview() is some(shown) {
+    @stage is :throwing(playback, next)
+      and playback.scenes == shown
+      and next.end.pitch == shown.last()?.pitch
+  }
+
   if @contest.end.allows(:you, @plan) { @begin_throw(:you, @plan) }
 }
 
 pub fn App.let_rival_throw(edit self) {
+  // The rival plays at the chosen level, and its throw is shown as it's made.
+  claim if old @contest.end.thrower() == :rival {
+    @stage is :throwing(playback, next)
+      and next.end.turns.last() is some(turn)
+      and turn.throw == rival.choose(old @contest.end, :rival, old @level)
+      and playback.scenes == film.scenes(turn)
+  }
+
   if @contest.end.thrower() == :rival {
     @begin_throw(:rival, rival.choose(@contest.end, :rival, @level))
   }
@@ -113,6 +130,18 @@ fn App.begin_throw(edit self, side: Side, throw: Throw) {
 }
 
 pub fn App.advance_throw(edit self) {
+  // Watching a throw comes to the same as skipping it.
+  claim if old @stage is :throwing(was, next) {
+    if was.is_finished() {
+      @stage is :at_rest and @contest == next
+    } else {
+      @stage is :throwing(now, still_next)
+        and still_next == next
+        and now.scenes == was.scenes
+        and now.position == was.position + 1
+    }
+  }
+
   if edit @stage is :throwing(playback, _) and not playback.is_finished() {
     playback.advance()
   } else {
@@ -121,6 +150,8 @@ pub fn App.advance_throw(edit self) {
 }
 
 pub fn App.finish_throw(edit self) {
+  claim old @stage is :throwing(_, due) and @contest == due and @stage is :at_rest
+
   :throwing(_, next) = replace(edit @stage, :at_rest) else panic("no throw is under way")
   @contest = next
   cards = @contest.end.cards(:you)
@@ -128,6 +159,17 @@ pub fn App.finish_throw(edit self) {
 }
 
 pub fn App.start_replay(edit self) {
+  // The replay is the film of the decisive throw, and ends as that throw really left the balls.
+  claim @stage is :replaying(playback, shown)
+    and shown == @contest.decisive_turn()
+    and playback.scenes == film.scenes(shown)
+    and playback.position == 0
+  claim @stage is :replaying(playback, shown) and every index, made in @contest.end.turns {
+    if made == shown {
+      playback.scenes.last()?.pitch == @contest.end.lie_after(index + 1)
+    }
+  }
+
   turn = @contest.decisive_turn() else panic("a match that's been won has a decisive throw")
   @stage = :replaying(Playback.new(turn), turn)
 }

@@ -24,6 +24,15 @@ pub type End {
   }
   // The pitch has the jack, and a ball for each throw.
   claim @pitch.balls.size == @turns.size + 1
+  // The record is true: the end began with only the jack, and each throw left the next one's pitch.
+  claim (@turns.first()?.before else @pitch).balls.size == 1
+  claim every index, turn in @turns {
+    motion.outcome(turn.before, turn.side, turn.throw)
+      == (@turns.get(index + 1)?.before else @pitch)
+  }
+
+// How the balls lay once this many throws had been made.
+pub spec fn End.lie_after(self, count: Int) -> Pitch { @turns.get(count)?.before else @pitch }
 
 pub fn End.new(ground: Ground, opener: Side) -> End {
   End { opener, pitch: Pitch.new(ground), turns: [] }

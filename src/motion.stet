@@ -201,7 +201,9 @@ pub fn outcome(take pitch: Pitch, side: Side, throw: Throw) -> Pitch {
   while not motion.pushes.is_empty() {
     invariant pitch_gains_ball(before, motion.pitch, side)
     invariant laws.travel(throw, before, motion.pitch) + motion.force() <= throw.strength
-    invariant motion.force() <= 9
+
+    // The list stays short, which other proofs need in order to know that this call returns.
+    invariant motion.pushes.size <= motion.force() <= 9
     invariant launch.course().last() == (motion.course().last() else motion.pitch)
     decreases motion.unrest()
 

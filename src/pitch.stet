@@ -1,5 +1,5 @@
 // The balls as they lie on the ground.
-import ./grid { Heading, Square }
+import ./grid { Heading, Square, column_count, row_count }
 import ./ground { Ground }
 
 pub type Side = you | rival
@@ -21,6 +21,8 @@ pub type Pitch { pub readonly ground: Ground, pub readonly balls: List<Ball> }
   claim every a in 0..@balls.size {
     every b in 0..a { @balls[a].square != @balls[b].square }
   }
+  // So the list stays short, which proofs need in order to know that a throw returns.
+  claim @balls.size <= column_count * row_count
 
 pub fn Pitch.new(ground: Ground) -> Pitch {
   Pitch { ground, balls: [Ball { kind: :jack, square: ground.jack }] }
@@ -42,6 +44,12 @@ pub fn Pitch.add(edit self, side: Side, square: Square) {
   proved require @is_free(square)
 
   @balls.push(Ball { kind: :steel(side), square })
+  proof pigeonhole_in_range(
+    @balls,
+    ball => ball.square.column * row_count + ball.square.row,
+    0,
+    column_count * row_count,
+  )
 }
 
 pub fn Pitch.move(edit self, ball: Size, square: Square) {

@@ -55,6 +55,19 @@ pub fn End.thrower(self) -> Side? {
     if measure.lies_nearer(@pitch, side.other()) and @has_balls(side) { result == side }
   }
 
+  // That goes for a side that loses the tie-break too.
+  claim every side: Side {
+    if measure.lies_better(@pitch, side.other()) and @has_balls(side) { result == side }
+  }
+
+  // If every ball ties, the opener starts, and then the sides take turns.
+  claim if not measure.lies_better(@pitch, :you) and not measure.lies_better(@pitch, :rival) {
+    match @turns.last() {
+      some(last) => if @has_balls(last.side.other()) { result != last.side }
+      none => result == @opener
+    }
+  }
+
   // Nobody is asked to throw with no balls, and an end doesn't stop while someone has one.
   claim if result is some(side) { @has_balls(side) }
   claim if result is none {

@@ -20,6 +20,11 @@ pub fn distances(pitch: Pitch, side: Side) -> List<Int> {
     any ball in pitch.balls { ball.kind == :steel(side) and result[0] == gap(pitch, ball) }
   }
 
+  claim is_rising(result)
+  claim every reach: Int {
+    count_within(result, reach) == balls_within(pitch, side, reach)
+  }
+
   pitch.balls
     .filter(ball => ball.kind == :steel(side))
     .map(ball => squared_distance(ball.square, pitch.jack()))
@@ -34,6 +39,7 @@ pub fn lead(pitch: Pitch) -> Lead? {
     if lies_nearer(pitch, side) { result is some(found) and found.side == side }
   }
 
+  claim every side: Side { (result?.side == side) == lies_better(pitch, side) }
   claim if result is some(found) { found.points == max(winning_balls(pitch, found.side), 1) }
 
   side = try holder(pitch)
@@ -55,22 +61,56 @@ pub fn holder(pitch: Pitch) -> Side? {
   claim if lies_nearer(pitch, :you) { result == :you }
   claim if lies_nearer(pitch, :rival) { result == :rival }
 
+  // Tie-breaks too: a side holds the end just when it lies better.
+  claim every side: Side { (result == side) == lies_better(pitch, side) }
+
   nearer_side(distances(pitch, :you), distances(pitch, :rival))
 }
 
 // The nearest balls decide. If they tie, the next nearest do, and any ball beats no ball.
 fn nearer_side(yours: [Int], rivals: [Int]) -> Side? {
+  proved require is_rising(yours) and is_rising(rivals)
+
+  claim match result {
+    some(:you) => is_ahead(yours, rivals)
+    some(:rival) => is_ahead(rivals, yours)
+    none => yours == rivals
+  }
+
   for rank in 0..min(yours.size, rivals.size) {
+    invariant yours[..rank] == rivals[..rank]
+
+    proof first_difference(yours, rivals, rank)
+    proof first_difference(rivals, yours, rank)
     if yours[rank] < rivals[rank] { return :you }
     if rivals[rank] < yours[rank] { return :rival }
   }
 
+  proof first_difference(yours, rivals, min(yours.size, rivals.size))
+  proof first_difference(rivals, yours, min(yours.size, rivals.size))
   if yours.size > rivals.size { :you } else if rivals.size > yours.size { :rival } else { none }
 }
 
 // Whether the side has a ball that's strictly nearer than each of the other side's.
 pub spec fn lies_nearer(pitch: Pitch, side: Side) -> Bool {
   any ball in pitch.balls { ball.kind == :steel(side) and beats_other_side(pitch, ball) }
+}
+
+// Draw ever wider circles round the jack. Whether this side has more balls than the other in the
+// first circle where their numbers differ.
+pub spec fn lies_better(pitch: Pitch, side: Side) -> Bool {
+  any reach: Int {
+    balls_within(pitch, side, reach) > balls_within(pitch, side.other(), reach)
+      and every less: Int {
+        if less < reach {
+          balls_within(pitch, :you, less) == balls_within(pitch, :rival, less)
+        }
+      }
+  }
+}
+
+spec fn balls_within(pitch: Pitch, side: Side, reach: Int) -> Int {
+  pitch.balls.count(ball => ball.kind == :steel(side) and gap(pitch, ball) <= reach)
 }
 
 spec fn winning_balls(pitch: Pitch, side: Side) -> Int {
@@ -87,4 +127,62 @@ spec fn gap(pitch: Pitch, ball: Ball) -> Int {
   jack = pitch.balls[0].square
   (ball.square.column - jack.column) * (ball.square.column - jack.column)
     + (ball.square.row - jack.row) * (ball.square.row - jack.row)
+}
+
+spec fn is_rising(distances: [Int]) -> Bool {
+  every later in 0..distances.size {
+    every earlier in 0..later { distances[earlier] <= distances[later] }
+  }
+}
+
+spec fn count_within(distances: [Int], reach: Int) -> Int {
+  distances.count(distance => distance <= reach)
+}
+
+// The same test as `lies_better`, on lists of distances.
+spec fn is_ahead(ours: [Int], theirs: [Int]) -> Bool {
+  any reach: Int {
+    count_within(ours, reach) > count_within(theirs, reach) and every less: Int {
+      if less < reach { count_within(ours, less) == count_within(theirs, less) }
+    }
+  }
+}
+
+// The first rank at which two sides differ gives the first circle in which they do.
+proof fn first_difference(ours: [Int], theirs: [Int], rank: Int) {
+  require is_rising(ours) and is_rising(theirs)
+  require 0 <= rank <= min(ours.size, theirs.size) and ours[..rank] == theirs[..rank]
+  require every distance in ours { Int.min_value() <= distance <= Int.max_value() }
+
+  claim if rank < ours.size and (rank == theirs.size or ours[rank] < theirs[rank]) {
+    is_ahead(ours, theirs)
+  }
+
+  if rank < ours.size and (rank == theirs.size or ours[rank] < theirs[rank]) {
+    reach = ours[rank]
+    prove count_within(ours, reach) > count_within(theirs, reach) by {
+      split_at(ours, rank, reach)
+      split_at(theirs, rank, reach)
+    }
+
+    prove every less: Int {
+      if less < reach { count_within(ours, less) == count_within(theirs, less) }
+    } by {
+      split_at(ours, rank, less)
+      split_at(theirs, rank, less)
+    }
+  }
+}
+
+proof fn split_at(distances: [Int], rank: Int, reach: Int) {
+  require is_rising(distances) and 0 <= rank <= distances.size
+
+  claim if rank == distances.size or reach < distances[rank] {
+    count_within(distances, reach) == count_within(distances[..rank], reach)
+  } else {
+    count_within(distances, reach) > count_within(distances[..rank], reach)
+  }
+
+  count_join(distances[..rank], distances[rank..], distance => distance <= reach)
+  count_range(distances[rank..], distance => distance <= reach)
 }

@@ -5,6 +5,8 @@ import ./ground { Ground }
 pub type Side = you | rival
 
 pub fn Side.other(self) -> Side {
+  claim result != self
+
   match self {
     :you => :rival
     :rival => :you

@@ -13,8 +13,23 @@ pub type Contest {
   pub readonly earlier_ends: List<Lead?>,
   pub readonly end: End,
 }
+  // No end is started once a side has won.
+  claim banked(@earlier_ends, :you) < 7 and banked(@earlier_ends, :rival) < 7
+
+// The points that these ends gave a side.
+spec fn banked(ends: [Lead?], side: Side) -> Int { ends.sum(lead => worth(lead, side)) }
+
+spec fn worth(lead: Lead?, side: Side) -> Int {
+  match lead {
+    some(Lead { side: taker, points }) if taker == side => points
+    else => 0
+  }
+}
 
 pub fn Contest.new(ground_number: GroundNumber) -> Contest {
+  claim result.ground_number == ground_number and result.earlier_ends.is_empty()
+  claim result.end == End.new(Ground.new(ground_number, 1), :you)
+
   Contest.on(ground_number, Ground.new(ground_number, 1))
 }
 
@@ -29,6 +44,10 @@ pub fn Contest.is_end_over(self) -> Bool { @end.thrower() is none }
 
 // An end counts as soon as its last ball has been thrown.
 pub fn Contest.score(self, side: Side) -> Int {
+  claim result
+    == banked(@earlier_ends, side)
+      + if @end.thrower() is none { worth(measure.lead(@end.pitch), side) } else { 0 }
+
   if @is_end_over() { @score_with(side, @end.pitch) } else { @earlier_points(side) }
 }
 
@@ -41,10 +60,19 @@ fn Contest.earlier_points(self, side: Side) -> Int {
   @earlier_ends.sum(lead => points_for(side, lead))
 }
 
-pub fn Contest.winner(self) -> Side? { Side.all.first_where(side => @score(side) >= points_to_win) }
+pub fn Contest.winner(self) -> Side? {
+  // A side wins just when it has 7 points, so both can't have them.
+  claim every side: Side { (result == side) == (@score(side) >= 7) }
+
+  // The match isn't cut short in the middle of an end.
+  claim if result is not none { @end.thrower() is none }
+
+  Side.all.first_where(side => @score(side) >= points_to_win)
+}
 
 pub fn Contest.play(edit self, side: Side, throw: Throw) {
   proved require @end.allows(side, throw)
+  claim @earlier_ends == old @earlier_ends and @ground_number == old @ground_number
 
   @end.play(side, throw)
 }
@@ -52,6 +80,17 @@ pub fn Contest.play(edit self, side: Side, throw: Throw) {
 // Whoever took an end opens the next. After a level one, the other side opens.
 pub fn Contest.start_next_end(edit self) {
   require @is_end_over() and @winner() is none
+
+  // No point is lost or counted twice.
+  claim every side: Side { @score(side) == (old self).score(side) }
+
+  claim @ground_number == old @ground_number and @earlier_ends.size == old @earlier_ends.size + 1
+  claim @end.turns.is_empty()
+    and @end.pitch == Pitch.new(Ground.new(@ground_number, @earlier_ends.size + 1))
+  claim match measure.holder(old @end.pitch) {
+    some(taker) => @end.opener == taker
+    none => @end.opener != old @end.opener
+  }
 
   lead = measure.lead(@end.pitch)
   opener = lead?.side else @end.opener.other()

@@ -53,6 +53,8 @@ pub fn Contest.score(self, side: Side) -> Int {
 
 // The side's score if this end were to finish with the balls lying like this.
 fn Contest.score_with(self, side: Side, pitch: Pitch) -> Int {
+  claim result == banked(@earlier_ends, side) + worth(measure.lead(pitch), side)
+
   @earlier_points(side) + points_for(side, measure.lead(pitch))
 }
 
@@ -101,6 +103,35 @@ pub fn Contest.start_next_end(edit self) {
 // Returns the throw from which the winner always had enough on the ground to win the match, or none
 // if the match isn't over.
 pub fn Contest.decisive_turn(self) -> Turn? {
+  // Every match that's won has one.
+  claim (result is none) == (@winner() is none)
+
+  claim if result is some(found) and @winner() is some(side) {
+    any index, made in @end.turns { made == found and @is_decided_by(index, side) }
+  }
+
   winner = try @winner()
-  @end.turns.last_where(turn => @score_with(winner, turn.before) < points_to_win)
+  prove @end.turns.size > 0
+  prove @has_enough(winner, @end.turns.size)
+  prove measure.lead(@end.turns[0].before) is none
+  prove not @has_enough(winner, 0)
+  index = @end.turns.find_last_where(turn => @score_with(winner, turn.before) < points_to_win)
+  prove index is not none
+  prove if index is some(at) { not @has_enough(winner, at) }
+  prove if index is some(at) {
+    every count in at + 1..@end.turns.size { @has_enough(winner, count) }
+  }
+
+  prove if index is some(at) { @is_decided_by(at, winner) }
+  @end.turns[try index]
+}
+
+// Whether the side lacked the points to win before this throw, and had them ever after.
+spec fn Contest.is_decided_by(self, index: Int, side: Side) -> Bool {
+  not @has_enough(side, index)
+    and every count in index + 1..=@end.turns.size { @has_enough(side, count) }
+}
+
+spec fn Contest.has_enough(self, side: Side, throw_count: Int) -> Bool {
+  banked(@earlier_ends, side) + worth(measure.lead(@end.lie_after(throw_count)), side) >= 7
 }

@@ -84,7 +84,16 @@ pub fn End.can_start_at(self, square: Square) -> Bool {
 }
 
 pub fn End.allows(self, side: Side, throw: Throw) -> Bool {
+  claim result == (@thrower() == side and @is_open_to(side, throw))
+
   @thrower() == side and @holds_card(side, throw.strength) and @can_start_at(throw.start)
+}
+
+// The side hasn't used the card, and the start is a free square in the first two columns.
+pub spec fn End.is_open_to(self, side: Side, throw: Throw) -> Bool {
+  throw.start.column <= 1
+    and (every ball in @pitch.balls { ball.square != throw.start })
+    and every turn in @turns { turn.side != side or turn.throw.strength != throw.strength }
 }
 
 // All that a side could throw if it were its turn, with the weakest cards first. There's always a
@@ -94,13 +103,49 @@ pub fn End.throws(self, side: Side) -> List<Throw> {
     @holds_card(side, throw.strength) and @can_start_at(throw.start)
   }
 
+  // The rival is denied none of the throws that the player could make.
+  claim every throw: Throw {
+    if @is_open_to(side, throw) { result.has(throw) }
+  }
+
   starts = grid.all_squares().filter(square => @can_start_at(square))
   var throws = List<Throw>()
-  for strength in @cards(side) {
-    for delivery in Delivery.all {
-      for direction in Direction.all {
-        for start in starts { throws.push(Throw { start, direction, strength, delivery }) }
+  cards = @cards(side)
+  for done, strength in cards {
+    invariant every throw: Throw {
+      if starts.has(throw.start) and cards[..done].has(throw.strength) { throws.has(throw) }
+    }
+
+    throws += throws_of(strength, starts)
+  }
+
+  throws
+}
+
+fn throws_of(strength: Strength, starts: [Square]) -> List<Throw> {
+  claim every throw: Throw {
+    result.has(throw) == (throw.strength == strength and starts.has(throw.start))
+  }
+
+  var throws = List<Throw>()
+  for deliveries_done, delivery in Delivery.all {
+    invariant every throw: Throw {
+      throws.has(throw)
+        == (throw.strength == strength
+          and starts.has(throw.start)
+          and Int(throw.delivery) < deliveries_done)
+    }
+
+    for directions_done, direction in Direction.all {
+      invariant every throw: Throw {
+        throws.has(throw)
+          == (throw.strength == strength
+            and starts.has(throw.start)
+            and 3 * Int(throw.delivery) + Int(throw.direction)
+              < 3 * deliveries_done + directions_done)
       }
+
+      throws += starts.map(start => Throw { start, direction, strength, delivery })
     }
   }
 
@@ -115,4 +160,34 @@ pub fn End.play(edit self, side: Side, throw: Throw) {
   turn = Turn { side, throw, before: @pitch }
   @pitch = motion.outcome(@pitch, side, throw)
   @turns.push(turn)
+}
+
+// Nobody is ever left with a card and nowhere to throw it from.
+pub proof fn a_start_is_free(end: End) {
+  claim end.turns.size <= 12
+  claim any square: Square { end.can_start_at(square) }
+
+  pigeonhole_in_range(end.turns, turn => 6 * Int(turn.side) + turn.throw.strength, 4, 16)
+
+  if every square: Square { not end.can_start_at(square) } {
+    prove every k in 0..18 { not end.can_start_at(Square { column: k / 9, row: k % 9 }) }
+    keys = end.pitch.balls.map(ball => 9 * ball.square.column + ball.square.row)
+    prove every k in 0..18 { keys.has(k) }
+    pigeonhole(range_list(0, 18), k => k, keys)
+  }
+}
+
+pub proof fn has_straight_roll(end: End, side: Side) {
+  claim if end.has_balls(side) {
+    any throw: Throw {
+      end.is_open_to(side, throw) and throw.direction is :straight and throw.delivery is :roll
+    }
+  }
+
+  a_start_is_free(end)
+  prove every start: Square, strength: Strength {
+    if end.can_start_at(start) and end.holds_card(side, strength) {
+      end.is_open_to(side, Throw { start, direction: :straight, strength, delivery: :roll })
+    }
+  }
 }

@@ -22,6 +22,8 @@ pub fn Scene.is_hit(self) -> Bool { not @hit.is_empty() }
 pub fn Scene.is_airborne(self) -> Bool { @action is :released | :flew }
 
 pub fn scenes(turn: Turn) -> List<Scene> {
+  claim never panics
+
   // A film ends with the balls where the throw really leaves them.
   claim result.last()?.pitch == motion.outcome(turn.before, turn.side, turn.throw)
 

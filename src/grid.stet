@@ -26,6 +26,8 @@ pub fn Heading.is_diagonal(self) -> Bool { @right != 0 and @down != 0 }
 pub fn Square.next(self, heading: Heading) -> Square? { @shifted(heading.right, heading.down) }
 
 pub fn all_squares() -> List<Square> {
+  claim every square: Square { result.has(square) }
+
   var squares = List<Square>()
   for column in 0..column_count {
     for row in 0..row_count { squares.push(Square { column, row }) }

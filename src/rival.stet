@@ -1,6 +1,6 @@
 // The computer's choice of throw. It sees what the player sees, and tries its throws out under the
 // same rules.
-import ./end { End }
+import ./end { End, has_straight_roll }
 import ./measure { points_for }
 import ./motion
 import ./pitch { Pitch, Side }
@@ -42,6 +42,11 @@ fn options(end: End, side: Side) -> List<Option> {
     end.holds_card(side, option.throw.strength) and end.can_start_at(option.throw.start)
   }
 
+  claim if end.has_balls(side) {
+    any option in result { is_straight_roll(option.throw) }
+  }
+
+  proof has_straight_roll(end, side)
   end.throws(side).map(throw => {
     outcome = motion.outcome(end.pitch, side, throw)
     Option { throw, value: value(outcome, side), outcome }
@@ -54,6 +59,9 @@ fn is_straight_roll(throw: Throw) -> Bool {
 
 // A tie goes to the earlier option.
 fn best_throw(options: [Option]) -> Throw {
+  // The rival always finds a throw.
+  proved require not options.is_empty()
+
   best = options.min_by(option => -option.value) else panic("a side with a card has a throw")
   best.throw
 }
@@ -62,6 +70,7 @@ fn best_throw(options: [Option]) -> Throw {
 // leave the balls in the same places count as one.
 fn shortlist(options: [Option]) -> List<Option> {
   claim every option in result { options.has(option) }
+  claim result.is_empty() == options.is_empty()
 
   var chosen = List<Option>()
   for option in options.sorted_by(option => -option.value) {

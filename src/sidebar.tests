@@ -3,10 +3,13 @@ import ./film { Playback }
 import ./ground { Ground }
 import ./sketch { at, straight }
 
-fn lines_of(app: App) -> List<Text> {
+fn frame_of(app: App) -> tui.Frame {
   var session = ui.Session.new((28, picture.height))
-  frame = session.render((edit provider) => with ui.View = edit provider { show(app) })
-  frame.text().trim().lines().map(line => "{line.trim()}")
+  session.render((edit provider) => with ui.View = edit provider { show(app) })
+}
+
+fn lines_of(app: App) -> List<Text> {
+  frame_of(app).text().trim().lines().map(line => "{line.trim()}")
 }
 
 // The jack is at (7, 4). You've thrown a ball to (9, 2), and the rival to (4, 1) and then (6, 4).
@@ -72,6 +75,13 @@ test "the choices follow the plan" {
   app.shows_outcome = true
   expect lines_of(app).last_items(4)
     == ["d         ↗ up", "4 to 9    card 8", "l         lob", "v         whole outcome"]
+}
+
+test "only the card that's picked stands out" {
+  var app = app_in_play()
+  app.pick_card(7)
+  marked = frame_of(app).runs().flat_map(runs => runs.filter(run => run.style.reverse))
+  expect marked.map(run => (run.text, run.style.color)) == [("7", picture.color_of(:steel(:you)))]
 }
 
 test "in a replay, the distances are those of the scene on the screen" {

@@ -42,3 +42,28 @@ fn mark_at(pitch: Pitch, square: Square) -> Text {
     :steel(:rival) => "R"
   }
 }
+
+// Reads the pitch off a screen, as a player would, and writes it in the same way. A track or an
+// outline reads as smooth gravel.
+pub fn seen_on(screen: Str) -> List<Text> {
+  lines = screen.lines().filter(line => line.starts_with("▐")).map(line => line.char_list())
+  List.filled_by(grid.row_count, row => {
+    List
+      .filled_by(grid.column_count, column => {
+        cells = lines[2 * row][1 + 4 * column..5 + 4 * column]
+        mark_for(cells.map(cell => "{cell}").join(""))
+      })
+      .join("")
+  })
+}
+
+table mark_for(upper_half: Str) -> Text {
+  "▄██▄" => "Y"
+  "▄▀▀▄" => "R"
+  " ▄▄ " => "o"
+  "░░░░" => "#"
+  else   => "."
+}
+
+// Leaves just the balls of a sketch, since tracks are drawn over the rough.
+pub fn without_rough(lines: [Text]) -> List<Text> { lines.map(line => line.replace("#", ".")) }

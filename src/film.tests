@@ -19,3 +19,12 @@ test "a lobbed ball isn't on the pitch until it lands" {
   expect film.map(scene => scene.pitch.balls.size) == [1, 1, 2, 2, 2]
   expect film[1].action == :flew and film[1].square == at(1, 0) and film[2].action == :landed
 }
+
+test "a wedge names both of the balls that it clips, and each then moves in turn" {
+  throw = Throw { ..straight(0, 4), direction: :down }
+  film = scenes(Turn { side: :you, throw, before: pitch_of([".R", "o"]) })
+  expect film[1].hit
+    == [Ball { kind: :steel(:rival), square: at(1, 0) }, Ball { kind: :jack, square: at(0, 1) }]
+  expect film[2..].map(scene => (scene.square, scene.force))
+    == [(at(2, 0), 1), (at(3, 0), 0), (at(0, 2), 1), (at(0, 3), 0)]
+}

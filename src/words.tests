@@ -1,4 +1,5 @@
-import ./sketch { pitch_of, straight }
+import ./ground { Ground }
+import ./sketch { at, pitch_of, straight }
 import ./throw { Throw }
 
 test "the commentary follows the force from ball to ball" {
@@ -14,6 +15,61 @@ test "the commentary follows the force from ball to ball" {
     "A rival ball stops short of the rough.",
   ]
   expect summary(turn, scenes) == "The rival rolled a 5 into the jack."
+}
+
+fn captions(throw: Throw, lines: [Str]) -> List<Text> {
+  film.scenes(Turn { side: :you, throw, before: pitch_of(lines) }).map(scene => caption(scene))
+}
+
+test "the commentary follows a lob through the air and the rough" {
+  expect captions(Throw { ..straight(0, 4), delivery: :lob }, [".##"]) == [
+    "Your ball sets off with a force of 4.",
+    "Your ball is in the air, with 3 left.",
+    "Your ball lands with 2 left.",
+    "Your ball rolls on, with 1 left.",
+    "Your ball comes to rest.",
+  ]
+  expect captions(straight(0, 5), [".#"])[1] == "Your ball drags through the rough, with 3 left."
+}
+
+test "the commentary tells a rebound from a ball that stops at the board" {
+  expect captions(Throw { ..straight(0, 4), direction: :up }, [""])[1]
+    == "Your ball rebounds from the board, with 3 left."
+  expect captions(Throw { ..straight(3, 4), direction: :up }, [""]).last()
+    == "Your ball stops at the board."
+}
+
+test "the commentary says what each of two clipped balls gets" {
+  expect captions(Throw { ..straight(0, 5), direction: :down }, [".R", "o"])[1]
+    == "Your ball wedges between two balls, which get 2 each."
+}
+
+test "a summary says whether a ball was lobbed" {
+  throw = Throw { ..straight(0, 4), delivery: :lob }
+  turn = Turn { side: :rival, throw, before: pitch_of(["...R"]) }
+  expect summary(turn, film.scenes(turn)) == "The rival lobbed a 4 into another of the rival's."
+}
+
+test opening {
+  :you   => "You open this end."
+  :rival => "The rival opens this end."
+}
+
+// Each side rolls its cards along one row, strongest first. The jack is at (7, 4).
+fn finished_end(your_row: Int, rivals_row: Int) -> Contest {
+  var contest = Contest.on(1, Ground.smooth(at(7, 4)))
+  while contest.end.thrower() is some(side) {
+    card = contest.end.cards(side).last() else panic("the thrower has no cards")
+    contest.play(side, straight(if side is :you { your_row } else { rivals_row }, card))
+  }
+
+  contest
+}
+
+test "the result names the side that took the end" {
+  expect result(finished_end(3, 8)) == "You take the end."
+  expect result(finished_end(0, 5)) == "The rival takes the end."
+  expect result(finished_end(0, 8)) == "Nobody scores in this end."
 }
 
 test standing {

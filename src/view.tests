@@ -3,7 +3,7 @@ import random
 import ./contest { Contest }
 import ./ground { Ground }
 import ./rival { Level }
-import ./sketch { at }
+import ./sketch { at, lines_of, seen_on, straight, without_rough }
 import ./throw { Throw }
 
 const up = "\x1b[A"
@@ -46,6 +46,17 @@ fn Player.finish_end(edit self) -> Text {
   @watch()
 }
 
+// Lets the film that's on the screen play out, and returns each screen of it.
+fn Player.watch_film(edit self) -> List<Text> {
+  var screens = List<Text>()
+  loop {
+    screen = @press("")
+    if @app.playback() is none { return screens }
+    screens.push(screen)
+    @session.advance(@session.next_timeout() else return screens)
+  }
+}
+
 test "the player chooses a rival and a ground" {
   var player = Player { ..Player.new(), app: App.new() }
   expect player.press("").contains("▸ Regular") and player.press("").contains("Ground 1")
@@ -85,6 +96,13 @@ test "the keys choose a start, a direction, a card and a delivery" {
   expect player.app.plan == Throw { start: at(1, 2), direction: :down, strength: 9, delivery: :lob }
 }
 
+test "d and l come round to where they began" {
+  var player = Player.new()
+  expect player.press("dl").contains("╭6↗╮")
+  _ = player.press("ddl")
+  expect player.app.plan == Player.new().app.plan
+}
+
 test "the start stays on the starting squares" {
   var player = Player.new()
   _ = player.press((down + right).repeat(12))
@@ -116,6 +134,7 @@ test "n starts the next end once the last ball is at rest" {
   expect player.finish_end().contains("The rival takes the end.")
   expect player.press(" \r").contains("end 1")
   expect player.press("n").contains("end 2")
+  expect player.app.plan == Player.new().app.plan
 }
 
 // A player whose end is on smooth gravel, with the jack here.
@@ -134,6 +153,28 @@ test "the preview counts the force down to the first hit, and v shows the rest" 
   expect player.press("l").contains("▐╭8→╮ ^   ^   ^   ^   ^  ╭ 2╮ ▄▄  ·   ·   ·   ·  ▌")
   expect player.press("v").contains("▐╭8→╮ ^   ^   ^   ^   ^  ▄██▄ ·   1   ▄▄  ·   ·  ▌")
   expect player.press("").contains("After this throw: You hold 1 point.")
+}
+
+test "a throw is drawn a square at a time, and the caption keeps up with its hits" {
+  var player = Player.with_jack(6, 4)
+  player.app.contest.play(:you, straight(0, 9))
+  player.app.contest.play(:rival, straight(4, 4))
+  _ = player.press("\r")
+  screens = player.watch_film()
+  expect screens.map(screen => seen_on(screen)[4]) == [
+    "Y...R.o.....",
+    ".Y..R.o.....",
+    "..Y.R.o.....",
+    "...YR.o.....",
+    "...YR.o.....",
+    "...Y.Ro.....",
+    "...Y.Ro.....",
+    "...Y.R.o....",
+    "...Y.R..o...",
+  ]
+  expect screens[5].contains("Your ball strikes a rival ball, which inherits 3.")
+  expect screens[7].contains("A rival ball strikes the jack, which inherits 2.")
+  expect seen_on(player.press(""))[4] == "...Y.R..o..."
 }
 
 test "a starting square that's taken can't be thrown from" {
@@ -171,8 +212,54 @@ test "the match ends with a replay of the decisive throw" {
   expect player.press("r").contains("Replay of the decisive throw")
   expect player.app.playback()?.current().pitch == turn.before
 
-  expect player.press("n").contains("Ground 2")
+  expect player.press("n").contains("Ground 2") and player.press("").contains("▸ Novice")
   expect player.press("\r").count("score     0") == 2
+}
+
+// A player whose match was played off the screen, as the regular would against the novice.
+fn Player.after_win() -> Player {
+  var player = Player.new()
+  edit contest = player.app.contest
+  while contest.winner() is none {
+    if contest.is_end_over() { contest.start_next_end() }
+    while contest.end.thrower() is some(side) {
+      contest.play(
+        side,
+        rival.choose(contest.end, side, if side is :you { :regular } else { :novice }),
+      )
+    }
+  }
+
+  player
+}
+
+test "the replay slowly draws each scene of the decisive throw, and then the result" {
+  var player = Player.after_win()
+  contest = copy player.app.contest
+  turn = contest.decisive_turn() else panic("there's no decisive throw")
+  scenes = film.scenes(turn)
+  result = "You win the match, {contest.score(:you)} to {contest.score(:rival)}!"
+  expect player.press("").contains(result)
+
+  _ = player.press(" ")
+  for index, scene in scenes {
+    screen = player.press("")
+    if not scene.is_airborne() {
+      expect without_rough(seen_on(screen)) == without_rough(lines_of(scene.pitch, 9))
+    }
+
+    if index + 1 == scenes.size { break }
+    expect screen.contains(words.caption(scene))
+    delay = player.session.next_timeout() else panic("the replay stopped early")
+    expect delay >= 500ms
+    player.session.advance(delay)
+  }
+
+  // The points are those that the throw left, and not those at the close of the end.
+  lead = measure.lead(scenes[scenes.size - 1].pitch)
+  expect lead != measure.lead(contest.end.pitch)
+  expect player.press("").contains(words.standing(lead)) and player.press("").contains(result)
+  expect player.session.next_timeout() is none
 }
 
 test "the rules fit on the screen, and the match waits behind them" {

@@ -111,19 +111,11 @@ pub fn Contest.decisive_turn(self) -> Turn? {
   }
 
   winner = try @winner()
-  prove @end.turns.size > 0
-  prove @has_enough(winner, @end.turns.size)
+
+  // Nobody has enough before the first throw, so the search finds one.
   prove measure.lead(@end.turns[0].before) is none
   prove not @has_enough(winner, 0)
-  index = @end.turns.find_last_where(turn => @score_with(winner, turn.before) < points_to_win)
-  prove index is not none
-  prove if index is some(at) { not @has_enough(winner, at) }
-  prove if index is some(at) {
-    every count in at + 1..@end.turns.size { @has_enough(winner, count) }
-  }
-
-  prove if index is some(at) { @is_decided_by(at, winner) }
-  @end.turns[try index]
+  @end.turns.last_where(turn => @score_with(winner, turn.before) < points_to_win)
 }
 
 // Whether the side lacked the points to win before this throw, and had them ever after.

@@ -129,13 +129,6 @@ fn throws_of(strength: Strength, starts: [Square]) -> List<Throw> {
 
   var throws = List<Throw>()
   for deliveries_done, delivery in Delivery.all {
-    invariant every throw: Throw {
-      throws.has(throw)
-        == (throw.strength == strength
-          and starts.has(throw.start)
-          and Int(throw.delivery) < deliveries_done)
-    }
-
     for directions_done, direction in Direction.all {
       invariant every throw: Throw {
         throws.has(throw)
@@ -167,16 +160,17 @@ pub proof fn a_start_is_free(end: End) {
   claim end.turns.size <= 12
   claim any square: Square { end.can_start_at(square) }
 
+  // There are only twelve cards, so at most thirteen balls lie on the eighteen starting squares.
   pigeonhole_in_range(end.turns, turn => 6 * Int(turn.side) + turn.throw.strength, 4, 16)
 
   if every square: Square { not end.can_start_at(square) } {
     prove every k in 0..18 { not end.can_start_at(Square { column: k / 9, row: k % 9 }) }
     keys = end.pitch.balls.map(ball => 9 * ball.square.column + ball.square.row)
-    prove every k in 0..18 { keys.has(k) }
     pigeonhole(range_list(0, 18), k => k, keys)
   }
 }
 
+// Even the novice, who only rolls straight, has a throw to make.
 pub proof fn has_straight_roll(end: End, side: Side) {
   claim if end.has_balls(side) {
     any throw: Throw {

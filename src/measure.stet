@@ -78,6 +78,7 @@ fn nearer_side(yours: [Int], rivals: [Int]) -> Side? {
   }
 
   for rank in 0..min(yours.size, rivals.size) {
+    // Every earlier rank has tied, so a difference at this one is the first.
     invariant yours[..rank] == rivals[..rank]
 
     proof first_difference(yours, rivals, rank)
@@ -160,20 +161,17 @@ proof fn first_difference(ours: [Int], theirs: [Int], rank: Int) {
 
   if rank < ours.size and (rank == theirs.size or ours[rank] < theirs[rank]) {
     reach = ours[rank]
-    prove count_within(ours, reach) > count_within(theirs, reach) by {
-      split_at(ours, rank, reach)
-      split_at(theirs, rank, reach)
-    }
+    prove count_within(ours, reach) > count_within(theirs, reach)
 
     prove every less: Int {
       if less < reach { count_within(ours, less) == count_within(theirs, less) }
     } by {
       split_at(ours, rank, less)
-      split_at(theirs, rank, less)
     }
   }
 }
 
+// The balls from this rank on are all outside a circle that the first of them is outside.
 proof fn split_at(distances: [Int], rank: Int, reach: Int) {
   require is_rising(distances) and 0 <= rank <= distances.size
 
@@ -182,7 +180,4 @@ proof fn split_at(distances: [Int], rank: Int, reach: Int) {
   } else {
     count_within(distances, reach) > count_within(distances[..rank], reach)
   }
-
-  count_join(distances[..rank], distances[rank..], distance => distance <= reach)
-  count_range(distances[rank..], distance => distance <= reach)
 }

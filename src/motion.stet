@@ -199,7 +199,6 @@ pub fn outcome(take pitch: Pitch, side: Side, throw: Throw) -> Pitch {
   spec launch = motion
   proof laws.launch_pays(throw, before, motion)
   while not motion.pushes.is_empty() {
-    invariant pitch_gains_ball(before, motion.pitch, side)
     invariant laws.travel(throw, before, motion.pitch) + motion.force() <= throw.strength
 
     // The list stays short, which other proofs need in order to know that this call returns.

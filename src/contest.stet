@@ -74,6 +74,7 @@ pub fn Contest.winner(self) -> Side? {
 
 pub fn Contest.play(edit self, side: Side, throw: Throw) {
   proved require @end.allows(side, throw)
+  claim @end.turns == old @end.turns + [Turn { side, throw, before: old @end.pitch }]
   claim @earlier_ends == old @earlier_ends and @ground_number == old @ground_number
 
   @end.play(side, throw)

@@ -46,7 +46,13 @@ pub fn End.cards(self, side: Side) -> List<Strength> {
   all_cards.filter(card => @holds_card(side, card))
 }
 
-pub fn End.has_balls(self, side: Side) -> Bool { all_cards.any(card => @holds_card(side, card)) }
+pub fn End.has_balls(self, side: Side) -> Bool {
+  claim result == any card in 4..=9 {
+    every turn in @turns { turn.side != side or turn.throw.strength != card }
+  }
+
+  all_cards.any(card => @holds_card(side, card))
+}
 
 // Returns the side that throws next, or none if the end is over.
 pub fn End.thrower(self) -> Side? {

@@ -29,20 +29,44 @@ Choose one of three rivals and one of 99 grounds, and press Enter. In each *end*
 - **Scoring.** Each ball that's nearer than all of the other side's is a point. An end that's won on a tie-break is worth one.
 
 ## What's proved
-- A throw starts with no more force than its card, and the total never grows. A head-on hit passes all of it on, and a glancing hit on one ball loses none.
+**A throw**
+- It starts with no more force than its card, and the total never grows. All the balls together end up no more squares from where they began than the card.
+- A lob lands on the farthest free square that leaves it 2 or more, and keeps the rest of its card.
+- A ball hits whatever is in its way, and pays 1 for a smooth square, 2 for a rough one and 1 for a rebound. No other ball moves meanwhile.
+- A head-on hit passes all of the force to the ball that's in the way. A glancing hit gives the shares, the headings and the order that NOTES.md describes.
 - Every throw comes to rest. No two balls ever share a square, and no ball is lost or changes sides.
-- A side whose ball is strictly nearest, by squared distance, holds the end. It holds a point for each ball that beats all of the other side's.
-- The side that lies strictly farther throws next if it has a ball, and an end goes on until both sides have thrown every card.
+
+**An end**
+- The side whose ball is nearest, by squared distance, holds the end, and the next nearest break a tie. It holds a point for each ball that beats all of the other side's, or one for a tie-break.
+- The other side throws next if it has a ball. If every ball ties, the sides take turns. An end goes on until both have thrown every card.
 - Neither side throws a card twice in an end, throws out of turn, or starts anywhere but on a free starting square.
+- There's always a free starting square, and the rival never runs out of throws to choose from while it has a card.
+
+**A match**
+- A side's score is the sum of the finished ends that it took. It wins just when that reaches 7, and no end is started after that.
+- Each end is laid out from the match's ground number and its own. Whoever took an end opens the next, and after a level one the other side does.
+- A match that's won has a decisive throw. The winner lacked the points on the ground before it, and had them after it and after every later throw.
+
+**Previews and replays**
+- A throw's film has the balls as they lie after each step on the ground, in order, and ends where the throw really leaves them.
+- A throw plays the same film as its preview, and watching it leaves the same match as skipping it.
+- The replay is the decisive throw's film, and ends with the balls where that throw left them in the match.
 
 ## What's only tested
-Where the balls go (the costs of gravel, rebounds, lobs and the shares in a glancing hit), tie-breaks, adding up the match score, the choice of the decisive throw, the rivals' skill, and the screen and keys. So is the rule that a preview and a replay match the real throw. That the rival finds a throw, and that a finished match has a decisive one, is also checked as the program runs.
+The proofs stop at the game's state and its films. These are only tested:
+- **The screen and keys:** drawing the pitch and a film, the sidebar, the commentary, the pacing, and that each key or timer does the right thing, including the choice of a rival and a ground.
+- **A film's details:** a lob's path through the air, the force that's shown, and which balls are said to move or be hit.
+- **The grounds:** where the rough and the jack are put.
+- **The rivals' skill:** that the novice only rolls straight, that the regular misses no points, and that each level beats the one below.
+
+The proofs don't rule out a panic in the interface or in the rival's planning. It's checked as the program runs that the interface starts the next end only once this one is over, finishes only a throw that's under way, and replays only a match that's been won.
 
 ## The code
 | In src/ | What they have |
 |-|-|
 | grid, ground, pitch, throw | Squares, gravel, the balls at rest, and a turn's choices |
 | motion, measure | How a throw plays out, and who lies nearer |
+| laws | What a throw has to do, written apart from motion for its claims |
 | end, contest, rival | Turns and cards, the match, and the computer's choice |
 | film, words | A throw as scenes, and their commentary |
 | app, view, sidebar, picture, rules, main | The interface |

@@ -183,6 +183,19 @@ test "a starting square that's taken can't be thrown from" {
   expect player.app.is_turn_of(:you)
 }
 
+// On the first ground, a 4 sticks in the rough at (2, 4), so a roll from (1, 4) strikes it at once.
+test "a ball that stays on its starting square is in the preview, and on the pitch afterwards" {
+  var player = Player.new()
+  _ = player.press("4\r")
+  _ = player.watch()
+  expect seen_on(player.press("{right}v"))[4] == ".Y..Y#......"
+
+  _ = player.press("\r")
+  screen = player.watch()
+  expect screen.contains("A ball is on that starting square.")
+  expect seen_on(screen)[4] == ".Y##Y#......"
+}
+
 test "a throw does what its preview showed" (choices: [u16; 3]) {
   var player = Player.new()
   for choice in choices {

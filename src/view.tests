@@ -1,10 +1,12 @@
 // A Session runs the view with no terminal.
 import random
 import ./contest { Contest }
+import ./grid { Square }
 import ./ground { Ground }
+import ./motion
 import ./rival { Level }
 import ./sketch { at, lines_of, seen_on, straight, without_rough }
-import ./throw { Throw }
+import ./throw { Direction, Throw }
 
 const up = "\x1b[A"
 const down = "\x1b[B"
@@ -194,6 +196,37 @@ test "a ball that stays on its starting square is in the preview, and on the pit
   screen = player.watch()
   expect screen.contains("A ball is on that starting square.")
   expect seen_on(screen)[4] == ".Y##Y#......"
+}
+
+// The jack can be anywhere, so that there are balls on and beside the starting squares too.
+test "wherever the start is put, every ball is drawn where it lies or would stop" (
+  jack: Square,
+  choices: [u16; 4],
+  direction: Direction,
+) {
+  var player = Player.with_jack(jack.column, jack.row)
+  edit contest = player.app.contest
+  for choice in choices {
+    side = contest.end.thrower() else panic("the end stopped early")
+    throws = contest.end.throws(side)
+    contest.play(side, throws[choice % throws.size])
+  }
+
+  _ = player.watch()
+  player.app.plan.strength = player.app.contest.end.cards(:you).last() else panic("no card is left")
+  player.app.plan.direction = direction
+  pitch = copy player.app.contest.end.pitch
+  for start in grid.all_squares().filter(square => square.is_start()) {
+    player.app.plan.start = start
+    outcome = if pitch.is_free(start) {
+      motion.outcome(pitch, :you, player.app.plan)
+    } else {
+      pitch
+    }
+
+    expect seen_on(player.press("v")) == lines_of(outcome, 9)
+    expect seen_on(player.press("v")) == lines_of(pitch, 9)
+  }
 }
 
 test "a throw does what its preview showed" (choices: [u16; 3]) {

@@ -24,5 +24,6 @@ SPEC.md is a short brief, so these are decisions that the owner may want to chan
 - In a tie-break, any ball beats no ball. If every ball ties, the side that didn't just throw goes next, and an end that finishes that way scores nothing.
 - The player opens the match. Whoever took an end opens the next, and after a level end the other side opens.
 - Each end has its own rough and its own place for the jack, which follow from the ground's number and the end's.
+- The start's marker never hides a ball. If one lies on that square, or would stop there in a preview of the whole outcome, the marker covers only its lower half.
 - A new match offers the next ground. Nothing is saved, and q quits at once.
 - The match waits while the rules are shown or the terminal is too small.

@@ -40,10 +40,15 @@ pub fn draw_pitch(edit frame: Frame, pitch: Pitch) {
   for ball in pitch.balls { draw_ball(edit frame, pitch.ground, ball.kind, ball.square) }
 }
 
-// Marks the square that the player would throw from.
-pub fn draw_start(edit frame: Frame, pitch: Pitch, plan: Throw) {
+// Marks the square that the player would throw from. `shown` is the lie that's been drawn, which is
+// the throw's outcome in a whole preview. A ball there keeps its upper half, to show whose it is.
+pub fn draw_start(edit frame: Frame, pitch: Pitch, shown: Pitch, plan: Throw) {
   label = if pitch.is_free(plan.start) { "{plan.strength}{arrow(plan.direction)}" } else { "××" }
-  draw_outline(edit frame, pitch.ground, plan.start, label)
+  if shown.is_free(plan.start) {
+    draw_outline(edit frame, pitch.ground, plan.start, label)
+  } else {
+    draw_glyph(edit frame, pitch.ground, plan.start, ["", "╰{label}╯"], color_of(:steel(:you)))
+  }
 }
 
 // Draws the last of these scenes, and the tracks that led to it.

@@ -76,13 +76,17 @@ fn show_pitch(app: App) {
     }
 
     pitch = app.contest.end.pitch
+    var shown = pitch
     match app.preview() {
-      some(scenes) if app.shows_outcome => picture.draw_scenes(edit frame, scenes)
+      some(scenes) if app.shows_outcome => {
+        picture.draw_scenes(edit frame, scenes)
+        shown = scenes[scenes.size - 1].pitch
+      }
       some(scenes) => picture.draw_path(edit frame, pitch, scenes)
       none => picture.draw_pitch(edit frame, pitch)
     }
 
-    if app.is_turn_of(:you) { picture.draw_start(edit frame, pitch, app.plan) }
+    if app.is_turn_of(:you) { picture.draw_start(edit frame, pitch, shown, app.plan) }
   })
 }
 

@@ -190,11 +190,12 @@ test "a ball that stays on its starting square is in the preview, and on the pit
   var player = Player.new()
   _ = player.press("4\r")
   _ = player.watch()
-  expect seen_on(player.press("{right}v"))[4] == ".Y..Y#......"
+  expect seen_on(player.press("{right}v"))[4] == ".Y#.Y#......"
+  expect player.press("").contains("╰5→╯")
 
   _ = player.press("\r")
   screen = player.watch()
-  expect screen.contains("A ball is on that starting square.")
+  expect screen.contains("A ball is on that starting square.") and screen.contains("╰××╯")
   expect seen_on(screen)[4] == ".Y##Y#......"
 }
 

@@ -39,6 +39,20 @@ test "the commentary tells a rebound from a ball that stops at the board" {
     == "Your ball stops at the board."
 }
 
+// The clipped ball rebounds into yours, which rolls down and only then spends its own half.
+test "a ball isn't said to stop while its share of a glancing hit is still waiting" {
+  throw = Throw { ..straight(1, 6), direction: :up }
+  expect captions(throw, ["R"])[3..] == [
+    "A rival ball strikes your ball, which inherits 2.",
+    "Your ball rolls on, with 4 left.",
+    "Your ball rolls on, with 3 left.",
+    "Your ball rolls on, with 2 left.",
+    "Your ball rolls on, with 1 left.",
+    "Your ball comes to rest.",
+  ]
+  expect captions(throw, ["R", "", "", "#"])[5] == "Your ball turns from the rough, with 3 left."
+}
+
 test "the commentary says what each of two clipped balls gets" {
   expect captions(Throw { ..straight(0, 5), direction: :down }, [".R", "o"])[1]
     == "Your ball wedges between two balls, which get 2 each."

@@ -1,6 +1,8 @@
-import ./ground { Ground }
+import ./grid { Square }
+import ./ground { Ground, GroundNumber }
+import ./pitch { Pitch }
 import ./sketch { at, pitch_of, straight }
-import ./throw { Throw }
+import ./throw { Direction, Strength, Throw }
 
 test "the commentary follows the force from ball to ball" {
   throw = Throw { ..straight(0, 5), direction: :down }
@@ -51,6 +53,50 @@ test "a ball isn't said to stop while its share of a glancing hit is still waiti
     "Your ball comes to rest.",
   ]
   expect captions(throw, ["R", "", "", "#"])[5] == "Your ball turns from the rough, with 3 left."
+}
+
+// Checks what's said of each ball against what that ball goes on to do in the film.
+fn expect_true_commentary(scenes: [Scene]) {
+  for index, scene in scenes {
+    if scene.is_hit() or scene.action is not :moved(_) { continue }
+    later = scenes[index + 1..]
+    until_hit = later[..later.find_where(next => hits_ball_of(next, scene)) else later.size]
+    is_said_to_stop = caption(scene).contains("comes to rest") or caption(scene).contains("stops")
+    expect is_said_to_stop == (scene.force == 0)
+    if is_said_to_stop {
+      expect not until_hit.any(next => mover(next) == mover(scene))
+    } else {
+      expect later.any(next => mover(next) == mover(scene))
+    }
+
+    // It rolls no farther than the force that it's shown to have, unless it's hit again.
+    rolls = until_hit.count(next => mover(next) == mover(scene) and next.action is :moved(:rolled))
+    expect rolls <= scene.force
+  }
+}
+
+fn mover(scene: Scene) -> Size? { scene.pitch.ball_at(scene.square) }
+
+fn hits_ball_of(scene: Scene, earlier: Scene) -> Bool {
+  scene.hit.any(ball => scene.pitch.ball_at(ball.square) == mover(earlier))
+}
+
+test "a ball is said to stop just when it does, whatever it hits" (
+  number: GroundNumber,
+  balls: [(Side, Square); 11],
+  strength: Strength,
+) {
+  var before = Pitch.new(Ground.new(number, 1))
+  for (side, square) in balls {
+    if before.is_free(square) { before.add(side, square) }
+  }
+
+  for start in grid.all_squares().filter(square => square.is_start() and before.is_free(square)) {
+    for direction in Direction.all {
+      throw = Throw { start, direction, strength, delivery: :roll }
+      expect_true_commentary(film.scenes(Turn { side: :you, throw, before }))
+    }
+  }
 }
 
 test "the commentary says what each of two clipped balls gets" {

@@ -19,6 +19,7 @@ SPEC.md is a short brief, so these are decisions that the owner may want to chan
 - The pitch is 12 squares by 9, with boards all round, so no ball goes out of play. The jack moves like any other ball.
 - A ball with 1 force left stops short of a rough square.
 - In a glancing hit, the clipped ball gets the larger half of an odd force. It finishes moving before the other ball goes on.
+- If the clipped ball's force rebounds to the ball that clipped it, that ball spends it first, and then its own half. The force that it's shown to have left counts both.
 - A ball on a diagonal that clips two balls at once stops. Each of them gets half of its force, rounded down. The one that's driven along the pitch finishes moving before the one that's driven across it starts. That order can change where the balls stop, when both forces rebound to the wedged ball.
 - A ball on a diagonal rebounds from a board before it clips a ball, and clips a ball before it hits one head-on.
 - In a tie-break, any ball beats no ball. If every ball ties, the side that didn't just throw goes next, and an end that finishes that way scores nothing.

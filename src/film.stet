@@ -6,8 +6,8 @@ import ./pitch { Ball, Kind, Pitch }
 
 pub type Action = released | flew | landed | moved(Event)
 
-// What one ball did, and how things stood after that. `force` is what the ball had left, including
-// any that it passed on. A ball in the air isn't on the pitch yet.
+// What one ball did, and how things stood after that. In a hit, `force` is what was passed on or
+// shared. Otherwise it's all that the ball has left. A ball in the air isn't on the pitch yet.
 pub data Scene {
   action: Action,
   ball: Kind,
@@ -86,13 +86,13 @@ fn next_scene(edit moving: Motion) -> Scene? {
   waiting = total_force(moving) - push.force
   event = try moving.step()
   ball = moving.pitch.balls[push.ball]
-  force = total_force(moving) - waiting
   hit: List<Ball> = match event {
     :struck(other) | :glanced(other) => [moving.pitch.balls[other]]
     :wedged(first, second) => [moving.pitch.balls[first], moving.pitch.balls[second]]
     :rolled | :stuck | :rebounded => []
   }
 
+  force = if hit.is_empty() { force_of(moving, push.ball) } else { total_force(moving) - waiting }
   Scene {
     action: :moved(event),
     ball: ball.kind,
@@ -104,6 +104,11 @@ fn next_scene(edit moving: Motion) -> Scene? {
 }
 
 fn total_force(moving: Motion) -> Int { moving.pushes.sum(push => push.force) }
+
+// A ball has two pushes if it's hit while its share of a glancing hit is waiting.
+fn force_of(moving: Motion, ball: Size) -> Int {
+  moving.pushes.sum(push => if push.ball == ball { push.force } else { 0 })
+}
 
 // The scenes up to and including the first hit.
 pub fn until_first_hit(scenes: [Scene]) -> [Scene] {

@@ -33,7 +33,8 @@ pub fn caption(scene: Scene) -> Text {
     :moved(:rolled) if scene.pitch.ground.is_rough(scene.square) =>
       "drags through the rough, with {force} left"
     :moved(:rolled) => "rolls on, with {force} left"
-    :moved(:stuck) => "stops short of the rough"
+    :moved(:stuck) if force == 0 => "stops short of the rough"
+    :moved(:stuck) => "turns from the rough, with {force} left"
     :moved(:rebounded) if force == 0 => "stops at the board"
     :moved(:rebounded) => "rebounds from the board, with {force} left"
     :moved(:struck(_)) => "strikes {target(scene)}, which inherits {force}"

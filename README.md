@@ -44,7 +44,7 @@ Choose one of three rivals and one of 99 grounds, and press Enter. In each *end*
 
 **A match**
 - A side's score is the sum of the finished ends that it took. It wins just when that reaches 7, and no end is started after that.
-- Each end is laid out from the match's ground number and its own. Whoever took an end opens the next, and after a level one the other side does.
+- Each end is laid out from the match's ground number and its own. Whoever took an end opens the next, and a level one passes the opening to the side that didn't open it.
 - A match that's won has a decisive throw. The winner lacked the points on the ground before it, and had them after it and after every later throw.
 
 **Previews and replays**

@@ -22,6 +22,8 @@ pub type End {
       @turns[a].side != @turns[b].side or @turns[a].throw.strength != @turns[b].throw.strength
     }
   }
+  // The opener is the side that threw first, which matters again after a level end.
+  claim if @turns.first() is some(first) { first.side == @opener }
   // The pitch has the jack, and a ball for each throw.
   claim @pitch.balls.size == @turns.size + 1
   // The record is true: the end began with only the jack, and each throw left the next one's pitch.

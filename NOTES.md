@@ -6,6 +6,8 @@ SPEC.md is a short brief, so these are decisions that the owner may want to chan
 - **Who lies farther when the nearest balls tie?** That's common on a grid, so the next nearest balls decide. If all of them tie, the sides take turns.
 - **Which throw is decisive?** The one in the last end from which the winner always had enough points on the ground to win the match. It can be the loser's own mistake.
 - **Does "without luck" allow a random pitch?** Here it doesn't. The player picks a numbered ground, and the same keys always give the same match.
+- **May a wedge lose force?** A ball that clips two balls at once stops, and an odd 1 is lost, so a force of 1 moves neither. SPEC.md and the page of rules only say that a glancing hit splits the force. The odd 1 could go to one of the two instead.
+- **Should q ask before it ends a match?** Here it doesn't, and nothing is saved, so one stray key loses the match.
 
 ## What must always hold
 1. A collision never creates force.
@@ -24,7 +26,8 @@ SPEC.md is a short brief, so these are decisions that the owner may want to chan
 - A ball on a diagonal rebounds from a board before it clips a ball, and clips a ball before it hits one head-on.
 - In a tie-break, any ball beats no ball. If every ball ties, the side that didn't just throw goes next, and an end that finishes that way scores nothing.
 - The player opens the match. Whoever took an end opens the next, and after a level end the other side opens.
-- Each end has its own rough and its own place for the jack, which follow from the ground's number and the end's.
+- Each end has its own layout, which follows from the ground's number and the end's. The jack's place can repeat.
+- The sidebar lists each side's four nearest distances, though a tie-break can use all six.
 - The start's marker never hides a ball. If one lies on that square, or would stop there in a preview of the whole outcome, the marker covers only its lower half.
-- A new match offers the next ground. Nothing is saved, and q quits at once.
+- A new match offers the next ground.
 - The match waits while the rules are shown or the terminal is too small.

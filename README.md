@@ -19,7 +19,9 @@ Choose one of three rivals and one of 99 grounds, and press Enter. In each *end*
 | Enter | Throw |
 | Space | Skip a pause or a rolling ball |
 | n, r | Start the next end or match, and watch the replay again |
-| ?, q | Show the rules, and quit |
+| ? | Show the rules |
+| q | Quit. During a match it asks first: y quits, and n or Escape goes back |
+| Ctrl-C | Quit at once |
 
 - **Rolling.** A smooth square costs 1 force, a rough one 2, and a rebound from a board 1.
 - **Lobbing.** The ball flies over everything, and lands with 2 left to roll. If a board is in the way or that square is taken, it drops on the last free square before it, and keeps the unused distance.

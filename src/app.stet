@@ -28,6 +28,7 @@ pub data App {
   // Whether the preview goes on past the first hit.
   shows_outcome: Bool = false,
   shows_rules: Bool = false,
+  asks_to_quit: Bool = false,
   last_throw: Text = "",
 }
 
@@ -50,6 +51,11 @@ pub fn App.change_ground(edit self, by_steps: Int) {
 }
 
 pub fn App.start_match(edit self) { @stage = :at_rest }
+
+// Whether quitting would lose a match. The last throw doesn't count until it has come to rest.
+pub fn App.is_match_under_way(self) -> Bool {
+  @stage is not :choosing and @contest.winner() is none
+}
 
 // The next ground is offered, since the same one could be won by repeating the same keys.
 pub fn App.choose_again(edit self) {

@@ -24,6 +24,16 @@ test "Ctrl-C isn't a success" {
   expect main() == 130
 }
 
+test "when q has asked, y exits with 0 and Ctrl-C with 130" {
+  run_as_written()
+  (answer, exit_code) = each(("y", 0), ("\x03", 130))
+  Stdin.after(1s, "\rq")
+  Stdin.after(2s, "q\r 9")
+  Stdin.after(3s, answer)
+  expect main() == exit_code and Terminal.mode is :normal
+  expect Stdout.out.contains("Quit this match? It will be lost.")
+}
+
 test "the terminal is put back after SIGTERM" {
   run_as_written()  // If the signal were lost, the program would rightly keep running.
   Signals.after(1s, :term)

@@ -27,25 +27,43 @@ const replay_key_scene_time = 1800ms
 // The screen is the only port that it may use, so nothing in the game can draw on luck.
 pub fn show(edit app: App) uses ui.View {
   ui.with_size((columns, rows) => {
-    if columns < min_columns or rows < min_rows {
+    if app.asks_to_quit {
+      show_quit_question(edit app)
+    } else if columns < min_columns or rows < min_rows {
       ui.text("Boules needs a terminal of at least {min_columns} by {min_rows}.")
-      show_key_help()
+      show_key_help(edit app)
     } else if app.shows_rules {
       rules.show()
       if ui.is_pressed(:escape, help: "back") or ui.is_pressed(:char('?')) {
         app.shows_rules = false
       }
 
-      show_key_help()
+      show_key_help(edit app)
     } else {
       show_match(edit app)
     }
   })
 }
 
+// This takes the whole screen, so no other key or timer is heard, and it fits a small terminal.
+fn show_quit_question(edit app: App) {
+  if ui.is_pressed(:char('y'), help: "quit") { ui.quit() }
+  if ui.is_pressed(:char('n'), help: "stay") or ui.is_pressed(:escape, help: "stay") {
+    app.asks_to_quit = false
+  }
+
+  ui.column(padding: (1, 0), () => {
+    ui.text("Quit this match? It will be lost.", style: Style { bold: true })
+    ui.key_help()
+  })
+}
+
 // This comes after the other keys, so that quitting is listed last.
-fn show_key_help() {
-  if ui.is_pressed(:char('q'), help: "quit") { ui.quit() }
+fn show_key_help(edit app: App) {
+  if ui.is_pressed(:char('q'), help: "quit") {
+    if app.is_match_under_way() { app.asks_to_quit = true } else { ui.quit() }
+  }
+
   ui.row(padding: (1, 0), () => ui.key_help())
 }
 
@@ -66,7 +84,7 @@ fn show_match(edit app: App) {
 
   handle_keys(edit app)
   if ui.is_pressed(:char('?'), help: "rules") { app.shows_rules = true }
-  show_key_help()
+  show_key_help(edit app)
 }
 
 fn show_pitch(app: App) {

@@ -12,6 +12,9 @@ const up = "\x1b[A"
 const down = "\x1b[B"
 const right = "\x1b[C"
 const left = "\x1b[D"
+const escape = "\x1b"
+
+const question = "Quit this match? It will be lost."
 
 type Player { app: App, session: ui.Session }
 
@@ -22,6 +25,9 @@ fn Player.new() -> Player {
     session: ui.Session.new((80, 24)),
   }
 }
+
+// A player who has just started the program.
+fn Player.at_menu() -> Player { Player { ..Player.new(), app: App.new() } }
 
 // Types these keys, and returns the screen.
 fn Player.press(edit self, keys: Str) -> Text {
@@ -60,7 +66,7 @@ fn Player.watch_film(edit self) -> List<Text> {
 }
 
 test "the player chooses a rival and a ground" {
-  var player = Player { ..Player.new(), app: App.new() }
+  var player = Player.at_menu()
   expect player.press("").contains("▸ Regular") and player.press("").contains("Ground 1")
   expect player.press(left).contains("Ground 99")
   expect player.press("{right}{right}{down}{down}{up}").contains("The champion plans")
@@ -72,7 +78,7 @@ test "the rival plays at the level that was chosen" {
   set_time_limit(120s)
   var replies = List<Throw>()
   for (keys, level) in [(up, Level.novice), ("", Level.regular), (down, Level.champion)] {
-    var player = Player { ..Player.new(), app: App.new() }
+    var player = Player.at_menu()
     _ = player.press("{keys}\r9\r ")
     before = copy player.app.contest.end
     _ = player.press("  ")
@@ -317,10 +323,114 @@ test "the rules fit on the screen, and the match waits behind them" {
   expect player.press("?").contains("Your ball sets off")
 }
 
-test "a terminal that's too small is told so, and q still quits" {
+test "a terminal that's too small is told so, and q and y still quit" {
   var player = Player.new()
   player.session.resize(each((79, 24), (80, 23)))
   expect player.press("\r").contains("at least 80 by 24") and player.app.is_turn_of(:you)
+  expect player.press("q").contains(question) and not player.session.has_quit()
+  _ = player.press("y")
+  expect player.session.has_quit()
+}
+
+test "q quits at once before a match starts" {
+  var player = Player.at_menu()
+  _ = player.press(each("", "?"))
+  player.session.resize(each((80, 24), (60, 20)))
+  _ = player.press("q")
+  expect player.session.has_quit()
+}
+
+test "q quits at once when a match is won, before, during or after its replay" {
+  var player = Player.after_win()
+  _ = player.press(each("q", " q", " nq"))
+  expect player.session.has_quit()
+}
+
+test "q asks before it quits a match, and only an answer does anything" {
+  var player = Player.at_menu()
+  asking = player.press("\rq")
+  expect asking.trim().lines().map(line => line.trim()) == [question, "y quit  n stay  escape stay"]
+
+  before = copy player.app
+  for key in ["q", "\r", " ", "9", "d", "l", "v", "r", "?", up, down, left, right] {
+    expect player.press(key) == asking and player.app == before and not player.session.has_quit()
+  }
+
+  _ = player.press("y")
+  expect player.session.has_quit()
+}
+
+test "Escape goes back to the throw that was being set up, or to the rules" {
+  var player = Player.at_menu()
+  planning = player.press("\r{down}d8lv")
+  expect player.press("q{up}4").contains(question)
+  expect player.press(escape) == planning
+
+  page = player.press("?")
+  expect page.contains("Glancing") and player.press("q").contains(question)
+  expect player.press(escape) == page
+}
+
+// Presses q, waits ten seconds and presses n, and returns the screen.
+fn Player.hesitate(edit self) -> Text {
+  expect @press("q").contains(question)
+  @session.advance(10s)
+  expect @press("").contains(question)
+  @press("n")
+}
+
+test "a rolling ball and the rival wait while the question is up" {
+  var player = Player.at_menu()
+  _ = player.press("\r4\r")
+  player.session.advance(key_scene_time)
+  rolling = player.press("")
+  expect seen_on(rolling)[4].find('Y') == 1 and player.hesitate() == rolling
+  _ = player.watch_film()
+
+  thinking = player.press("")
+  expect seen_on(thinking)[4].find('Y') == 2 and thinking.contains("The rival is thinking…")
+  expect player.hesitate() == thinking and thinking.contains("4 5 6 7 8 9")
+  screen = player.watch()
+  expect screen.contains("The rival rolled a 5.") and seen_on(screen)[6].find('R') == 5
+}
+
+test "the n that answers the question doesn't start the next end" {
+  var player = Player.at_menu()
+  _ = player.press("\r")
+  finished = player.finish_end()
+  expect finished.contains("end 1") and finished.contains("The rival takes the end.")
+  expect player.press("qn") == finished
+  expect player.press("n").contains("end 2")
+}
+
+test "the question outlasts a change of size" {
+  var player = Player.at_menu()
+  first_throw = player.press("\r")
+  player.session.resize((60, 20))
+  expect player.press("q").contains(question)
+  player.session.resize((80, 24))
+  expect player.press("").contains(question)
+  expect player.press("n") == first_throw
+}
+
+// This includes the last throw, whose ball is still rolling when the match's result is settled.
+test "q asks on every screen of a match until one shows the winner, and staying changes nothing" {
+  var player = Player.new(), screen = player.press("")
+  while not screen.contains("wins the match") {
+    before = copy player.app
+    expect player.hesitate() == screen and player.app == before and not player.session.has_quit()
+
+    if player.session.next_timeout() is some(delay) {
+      player.session.advance(delay)
+      screen = player.press("")
+    } else if player.app.is_turn_of(:you) {
+      player.app.plan.start = player.app.contest.end.throws(:you)[0].start
+      screen = player.press("\r")
+    } else {
+      screen = player.press("n")
+    }
+  }
+
   _ = player.press("q")
   expect player.session.has_quit()
 }

@@ -32,6 +32,8 @@ fn main() {
   terminal.add("\r4\r".bytes)
   wait_for(terminal, edit screen, "You rolled a 4.")
   terminal.add("q".bytes)
+  wait_for(terminal, edit screen, "Quit this match? It will be lost.")
+  terminal.add("y".bytes)
 
   // Read to the end, since it can't end while the terminal's buffer is full.
   while tasks.limit_waits(10s, () => terminal.next()) is not none {}

@@ -13,6 +13,8 @@ pub data Scene {
   ball: Kind,
   square: Square,
   force: Force,
+  // The force that a wedge gave to neither ball.
+  lost: Force = 0,
   hit: List<Ball> = [],
   pitch: Pitch,
 }
@@ -98,6 +100,7 @@ fn next_scene(edit moving: Motion) -> Scene? {
     ball: ball.kind,
     square: ball.square,
     force,
+    lost: if event is :wedged(_, _) { push.force - force } else { 0 },
     hit,
     pitch: moving.pitch,
   }

@@ -185,6 +185,41 @@ test "a throw is drawn a square at a time, and the caption keeps up with its hit
   expect seen_on(player.press(""))[4] == "...Y.R..o..."
 }
 
+// A player who has set up an 8 that would wedge between two of the rival's balls with 1 left.
+fn Player.before_wedge() -> Player {
+  var player = Player.at_menu()
+  for keys in ["\r{down.repeat(3)}6\r", "7\r"] {
+    _ = player.press(keys)
+    _ = player.watch()
+  }
+
+  _ = player.press("{up.repeat(6)}{right}dd8")
+  player
+}
+
+test "a wedge's preview says where its force goes" {
+  var player = Player.before_wedge()
+  expect player.press("").contains("Your ball wedges between two balls, and its last 1 is lost.")
+  expect player.press("9").contains("Your ball wedges between two balls, which get 1 each.")
+}
+
+test "a throw says what its wedge loses, as its preview did" {
+  var player = Player.before_wedge()
+  said = "Your ball wedges between two balls, which get 1 each, and 1 is lost."
+  expect player.press("9{left}{up}8l").contains(said)
+  _ = player.press("\r")
+  expect player.watch_film().any(screen => screen.contains(said))
+
+  seen = seen_on(player.press(""))
+  expect seen[5][5] == 'Y' and seen[5][7] == 'R' and seen[7][5] == 'R' and seen[6][6] == 'o'
+}
+
+test "a throw that ends in a wedge says that its last 1 is lost" {
+  var player = Player.before_wedge()
+  _ = player.press("\r")
+  expect player.watch_film().last() is some(screen) and screen.contains("its last 1 is lost.")
+}
+
 test "a starting square that's taken can't be thrown from" {
   var player = Player.with_jack(0, 4)
   expect player.press("\r").contains("A ball is on that starting square.")

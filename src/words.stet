@@ -39,6 +39,10 @@ pub fn caption(scene: Scene) -> Text {
     :moved(:rebounded) => "rebounds from the board, with {force} left"
     :moved(:struck(_)) => "strikes {target(scene)}, which inherits {force}"
     :moved(:glanced(_)) => "glances off {target(scene)}, and they split {force}"
+    :moved(:wedged(_, _)) if force == 0 =>
+      "wedges between {target(scene)}, and its last {scene.lost} is lost"
+    :moved(:wedged(_, _)) if scene.lost > 0 =>
+      "wedges between {target(scene)}, which get {force / 2} each, and {scene.lost} is lost"
     :moved(:wedged(_, _)) => "wedges between {target(scene)}, which get {force / 2} each"
   }
 

@@ -101,7 +101,38 @@ test "a ball is said to stop just when it does, whatever it hits" (
 
 test "the commentary says what each of two clipped balls gets" {
   expect captions(Throw { ..straight(0, 5), direction: :down }, [".R", "o"])[1]
-    == "Your ball wedges between two balls, which get 2 each."
+    == "Your ball wedges between two balls, which get 2 each, and 1 is lost."
+}
+
+// A 9 pays 1 for each square that it rolls before the wedge, or 2 for a rough one.
+test "a wedge's caption accounts for all of its force, from 9 down to 1" {
+  (path, ending) = each(
+    ("", "which get 4 each, and 1 is lost"),
+    (".", "which get 4 each"),
+    ("#", "which get 3 each, and 1 is lost"),
+    ("#.", "which get 3 each"),
+    ("##", "which get 2 each, and 1 is lost"),
+    ("##.", "which get 2 each"),
+    ("###", "which get 1 each, and 1 is lost"),
+    ("###.", "which get 1 each"),
+    ("####", "and its last 1 is lost"),
+  )
+
+  (side, name) = each((Side.you, "Your ball"), (Side.rival, "A rival ball"))
+  var gravel = Ground.smooth(at(path.size, path.size + 1))
+  for index, mark in path.bytes {
+    if mark == '#' { gravel.roughen(at(index + 1, index + 1)) }
+  }
+
+  var before = Pitch.new(gravel)
+  before.add(:rival, at(path.size + 1, path.size))
+  scenes = film.scenes(Turn { side, throw: Throw { ..straight(0, 9), direction: :down }, before })
+  expect caption(scenes[path.size + 1]) == "{name} wedges between two balls, {ending}."
+}
+
+test "a ball that's struck into a wedge loses its odd 1 too" {
+  expect captions(Throw { ..straight(0, 5), direction: :down }, ["", ".oR", ".Y"])[2]
+    == "The jack wedges between two balls, which get 2 each, and 1 is lost."
 }
 
 test "a summary says whether a ball was lobbed" {

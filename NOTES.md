@@ -21,7 +21,8 @@ None.
 - In a glancing hit, the clipped ball gets the larger half of an odd force. It finishes moving before the other ball goes on.
 - If the clipped ball's force rebounds to the ball that clipped it, that ball spends it first, and then its own half. The force that it's shown to have left counts both.
 - A ball on a diagonal that clips two balls at once stops. Each of them gets half of its force, rounded down, and an odd 1 is lost. The one that's driven along the pitch finishes moving before the one that's driven across it starts. That order can change where the balls stop, when both forces rebound to the wedged ball.
-- A wedge's caption says what each ball gets, and adds "and 1 is lost" if the force is odd. With a force of 1, it only says "and its last 1 is lost". That holds whichever ball wedges, in the preview, the throw and the replay.
+- A wedge's caption says what each ball gets, and adds "and 1 is lost" if the force is odd. With a force of 1, it only says "and its last 1 is lost". That holds whichever ball wedges, in the preview, the throw and the replay. A preview only describes a throw's first hit.
+- If the decisive throw ends in a wedge, its replay shows that caption for one more step before the result.
 - A ball on a diagonal rebounds from a board before it clips a ball, and clips a ball before it hits one head-on.
 - If the nearest balls tie, the next nearest decide, and any ball beats no ball. If every ball ties, the side that didn't just throw goes next, and an end that finishes that way scores nothing.
 - The player opens the match. Whoever took an end opens the next, and after a level end the other side opens.

@@ -29,6 +29,8 @@ pub data App {
   shows_outcome: Bool = false,
   shows_rules: Bool = false,
   asks_to_quit: Bool = false,
+  // Whether the replay's captions have given way to the result.
+  is_replay_over: Bool = false,
   last_throw: Text = "",
 }
 
@@ -178,10 +180,16 @@ pub fn App.start_replay(edit self) {
 
   turn = @contest.decisive_turn() else panic("a match that's been won has a decisive throw")
   @stage = :replaying(Playback.new(turn), turn)
+  @is_replay_over = false
 }
 
+// The result takes the place of the last scene's caption, but waits a step if that's a hit.
 pub fn App.advance_replay(edit self) {
-  if edit @stage is :replaying(playback, _) { playback.advance() }
+  if edit @stage is :replaying(playback, _) {
+    was_finished = playback.is_finished()
+    playback.advance()
+    @is_replay_over = was_finished or (playback.is_finished() and not playback.current().is_hit())
+  }
 }
 
 // The film that's on the screen, if there is one.

@@ -123,7 +123,7 @@ fn commentary(app: App) -> (Text, Text) {
 
 fn replay_commentary(app: App, playback: Playback, turn: Turn) -> (Text, Text) {
   scene = playback.current()
-  if not playback.is_finished() {
+  if not app.is_replay_over {
     return (words.caption(scene), "Replay of the decisive throw")
   }
 
@@ -168,7 +168,7 @@ fn handle_keys(edit app: App) {
     }
     :replaying(playback, _) => {
       delay = if playback.is_at_key_scene() { replay_key_scene_time } else { replay_scene_time }
-      if not playback.is_finished() and is_due("replay {playback.position}", delay, "step") {
+      if not app.is_replay_over and is_due("replay {playback.position}", delay, "step") {
         return app.advance_replay()
       }
 

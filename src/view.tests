@@ -350,6 +350,19 @@ test "the replay slowly draws each scene of the decisive throw, and then the res
   expect player.session.next_timeout() is none
 }
 
+// A wedge with a force of 1 moves nothing, so it's the only hit that can be a film's last scene.
+test "a replay that ends in a wedge says that its last 1 is lost, and then gives the result" {
+  thrower = Player.before_wedge().app
+  turn = Turn { side: :you, throw: thrower.plan, before: thrower.contest.end.pitch }
+  var player = Player.after_win()
+  player.app.stage = :replaying(Playback.new(turn), turn)
+  screens = player.watch_film()
+  [wedge, verdict] = screens.last_items(2) else panic("the replay is too short")
+  expect wedge.contains("Your ball wedges between two balls, and its last 1 is lost.")
+  expect verdict.contains("You rolled an 8 into two balls.")
+  expect verdict.contains("That throw decided it. You win the match")
+}
+
 test "the rules fit on the screen, and the match waits behind them" {
   var player = Player.new()
   _ = player.press("\r?")

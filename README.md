@@ -26,7 +26,8 @@ Choose one of three rivals and one of 99 grounds, and press Enter. In each *end*
 - **Rolling.** A smooth square costs 1 force, a rough one 2, and a rebound from a board 1.
 - **Lobbing.** The ball flies over everything, and lands with 2 left to roll. If a board is in the way or that square is taken, it drops on the last free square before it, and keeps the unused distance.
 - **A head-on hit** stops the ball, and the struck ball inherits its force. That passes through a whole row of balls.
-- **A glancing hit** happens when a ball on a diagonal clips one beside its path. They part at a right angle, and split the force.
+- **A glancing hit** happens when a ball on a diagonal clips one beside its path. They part at a right angle, and split the force. The clipped ball gets the larger half.
+- **A wedge** happens when a ball clips two at once. It stops, each of the two gets half of its force, and an odd 1 is lost.
 - **Nearness** is squared distance. If the nearest balls tie, the next nearest decide. The side lying farther throws next, for as long as it has balls.
 - **Scoring.** Each ball that's nearer than all of the other side's is a point. An end that's won on a tie-break is worth one.
 

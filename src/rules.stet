@@ -19,7 +19,7 @@ const topics = [
   ),
   (
     "Glancing",
-    "On a diagonal, a ball clips any ball beside its path. They part at a right angle, and split the force.",
+    "On a diagonal, a ball clips any ball beside its path. They part at a right angle, and split the force. The clipped ball gets the larger half. A ball that clips two at once wedges between them, and stops. Each of the two gets half of its force, and an odd 1 is lost.",
   ),
   (
     "Nearness",
@@ -32,7 +32,7 @@ const topics = [
 ]
 
 pub fn show() {
-  ui.column(height: :fill, gap: 1, padding: (1, 1), () => {
+  ui.column(height: :fill, gap: 1, padding: (1, 0), () => {
     for (title, text) in topics {
       ui.row(() => {
         ui.label(title, style: Style { bold: true }, width: :fixed(10))

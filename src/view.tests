@@ -371,6 +371,16 @@ test "the rules fit on the screen, and the match waits behind them" {
   expect player.press("?").contains("Your ball sets off")
 }
 
+test "the rules say where the force goes in a glancing hit and in a wedge" {
+  var player = Player.new()
+  screen = player.press("?")
+  page = screen.words().list().join(" ")
+  expect page.contains("and split the force. The clipped ball gets the larger half.")
+  expect page.contains("A ball that clips two at once wedges between them, and stops.")
+  expect page.contains("Each of the two gets half of its force, and an odd 1 is lost.")
+  expect page.starts_with("Cards") and page.ends_with("The first to 7 wins. escape back q quit")
+}
+
 test "a terminal that's too small is told so, and q and y still quit" {
   var player = Player.new()
   player.session.resize(each((79, 24), (80, 23)))

@@ -36,7 +36,7 @@ Choose one of three rivals and one of 99 grounds, and press Enter. In each *end*
 - It starts with no more force than its card, and the total never grows. All the balls together end up no more squares from where they began than the card.
 - A lob lands on the farthest free square that leaves it 2 or more, and keeps the rest of its card.
 - A ball hits whatever is in its way, and pays 1 for a smooth square, 2 for a rough one and 1 for a rebound. No other ball moves meanwhile.
-- A head-on hit passes all of the force to the ball that's in the way. A glancing hit gives the shares, the headings and the order that NOTES.md describes.
+- A head-on hit passes all of the force to the ball that's in the way. A glancing hit or a wedge gives the shares, the headings and the order that NOTES.md describes.
 - Every throw comes to rest. No two balls ever share a square, and no ball is lost or changes sides.
 
 **An end**
@@ -49,15 +49,17 @@ Choose one of three rivals and one of 99 grounds, and press Enter. In each *end*
 - A side's score is the sum of the finished ends that it took. It wins just when that reaches 7, and no end is started after that.
 - Each end is laid out from the match's ground number and its own. Whoever took an end opens the next, and a level one passes the opening to the side that didn't open it.
 - A match that's won has a decisive throw. The winner lacked the points on the ground before it, and had them after it and after every later throw.
+- The handler for q never quits a match that has started and that neither side has won. That it asks instead, and that no other key quits, is only tested.
 
 **Previews and replays**
 - A throw's film has the balls as they lie after each step on the ground, in order, and ends where the throw really leaves them.
+- A wedge's scene accounts for all of its force, as two equal shares and at most 1 that's lost. Putting that into a caption is only tested.
 - A throw plays the same film as its preview, and watching it leaves the same match as skipping it.
 - The replay is the decisive throw's film, and ends with the balls where that throw left them in the match.
 
 ## What's only tested
 The proofs stop at the game's state and its films. These are only tested:
-- **The screen and keys:** drawing the pitch and a film, the sidebar, the commentary, the pacing, and that each key or timer does the right thing, including the choice of a rival and a ground.
+- **The screen and keys:** drawing the pitch and a film, the sidebar, the commentary, the pacing, and that each key or timer does the right thing, including the choice of a rival and a ground, and that staying after q changes nothing.
 - **A film's details:** a lob's path through the air, the force that's shown, and which balls are said to move or be hit.
 - **The grounds:** where the rough and the jack are put.
 - **The rivals' skill:** that the novice only rolls straight, that the regular misses no points, and that each level beats the one below.

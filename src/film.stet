@@ -84,6 +84,13 @@ fn next_scene(edit moving: Motion) -> Scene? {
   claim moving == motion.stepped(old moving)
   claim if result is some(scene) { scene.action is :moved(_) and scene.pitch == moving.pitch }
 
+  // A wedge's scene accounts for all of its force: two equal shares, and at most 1 that's lost.
+  claim if result is some(scene) and scene.action is :moved(:wedged(_, _)) {
+    scene.force + scene.lost == (old moving).pushes.last()?.force
+      and scene.force % 2 == 0
+      and scene.lost <= 1
+  }
+
   push = try moving.pushes.last()
   waiting = total_force(moving) - push.force
   event = try moving.step()

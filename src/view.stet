@@ -8,6 +8,7 @@ import ./end { Turn }
 import ./film { Playback }
 import ./measure
 import ./picture
+import ./pitch { Side }
 import ./rules
 import ./sidebar
 import ./words
@@ -60,6 +61,11 @@ fn show_quit_question(edit app: App) {
 
 // This comes after the other keys, so that quitting is listed last.
 fn show_key_help(edit app: App) {
+  // q by itself never ends a match that has started, and that neither side has won.
+  claim before ui.quit() {
+    old app.stage is :choosing or Side.all.any(side => (old app.contest).score(side) >= 7)
+  }
+
   if ui.is_pressed(:char('q'), help: "quit") {
     if app.is_match_under_way() { app.asks_to_quit = true } else { ui.quit() }
   }

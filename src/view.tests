@@ -503,3 +503,23 @@ test "no order of keys and pauses breaks the screen" (seed: u32) {
     player.session.advance(500ms * rng.below(3))
   }
 }
+
+test "on any screen of a match, no one key quits, and keys behind the question change nothing" (
+  seed: u32,
+) {
+  var player = Player.new(), rng = random.new(seed)
+  strays: List<Str> = ["\r", "\r", " ", " ", up, right, "d", "l", "v", "4", "9", "?", "r"]
+  keys = strays + ["y", "n", escape]
+  for _ in 0..30 {
+    player.session.resize(if rng.below(5) == 0 { (60, 20) } else { (80, 24) })
+    screen = player.press(keys[rng.below(keys.size)])
+    before = copy player.app
+    expect player.press("q").contains(question)
+    expect player.press(strays[rng.below(strays.size)]).contains(question)
+
+    player.session.advance(10s)
+    expect player.press(if rng.below(2) == 0 { "n" } else { escape }) == screen
+    expect player.app == before and not player.session.has_quit()
+    player.session.advance(500ms * rng.below(3))
+  }
+}

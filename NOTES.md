@@ -1,7 +1,7 @@
 # Notes
 
 ## Open questions
-None.
+- Should "The champion would have lobbed an 8." also say what that throw hits, as the commentary of a real throw does? It doesn't today. The ticket's examples name no hit, and with one the line can take 84 columns.
 
 ## What must always hold
 1. A collision never creates force.
@@ -13,6 +13,9 @@ None.
 7. Apart from Ctrl-C, no single key ends a match that's under way.
 8. Being asked whether to quit, and choosing to stay, changes nothing in the match or in the throw that's being set up.
 9. A wedge's caption accounts for all of its force.
+10. After taking throws back, the match plays on exactly as if they had never been made, apart from the counts of help.
+11. Looking back shows just what happened, and by itself changes nothing.
+12. A hint is always a throw that the player may make.
 
 ## Other rules that a player would notice
 - The pitch is 12 squares by 9, with boards all round, so no ball goes out of play. The jack moves like any other ball.
@@ -32,7 +35,13 @@ None.
 - The sidebar lists each side's four nearest distances, though a tie-break can use all six.
 - The start's marker never hides a ball. If one lies on that square, or would stop there in a preview of the whole outcome, the marker covers only its lower half.
 - A new match offers the next ground.
-- A match is under way from the Enter that starts it until the screen shows that a side has won it. That includes the rival's turn, any rolling ball and the wait between ends.
+- A match is under way from the Enter that starts it until the screen shows that a side has won it. That includes the rival's turn, any rolling ball and the wait between ends. Looking back doesn't change whether it's under way, but taking throws back puts a won match under way again.
 - While a match is under way, q asks "Quit this match? It will be lost.", even on the page of rules or in a terminal that's too small. The key help then lists only the answers. y quits with exit code 0, n or Escape goes back to the screen that was there, and the game's other keys do nothing.
 - Before a match starts, and once it's won, q quits at once. Ctrl-C always does, with exit code 130.
-- The match waits while the rules or the question are shown, or the terminal is too small.
+- The match waits while the rules, the look back or a question are shown, or the terminal is too small. A pause that was running then starts afresh.
+- In the look back, an end that has had no throw yet can't be reached. An arrow that has nowhere to go leaves the champion's choice on the screen.
+- A hint stays on the screen through a look back, and through a key that leaves the throw as it is, such as Up on the top row. Changing the throw and changing it back doesn't bring the hint back.
+- The champion "would have done the same" if it spends the same card, and leaves the jack and each side's balls on the same squares. Which of a side's balls lies where doesn't matter. The tracks that are drawn are still the champion's.
+- With the champion's choice on the screen, the scores, cards and distances are those that it would have left.
+- The question about taking throws back takes the place of "End 1, throw 2 of 5.". The key help then lists only the answers and q, and ? does nothing.
+- Taking throws back leaves the choice of preview, by v, as it is.

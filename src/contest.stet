@@ -9,15 +9,16 @@ pub const points_to_win = 7
 
 pub type Contest {
   pub readonly ground_number: GroundNumber,
-  // What each earlier end was worth, or none if it was level.
-  pub readonly earlier_ends: List<Lead?>,
+  pub readonly earlier_ends: List<End>,
   pub readonly end: End,
 }
   // No end is started once a side has won.
   claim banked(@earlier_ends, :you) < 7 and banked(@earlier_ends, :rival) < 7
 
 // The points that these ends gave a side.
-spec fn banked(ends: [Lead?], side: Side) -> Int { ends.sum(lead => worth(lead, side)) }
+spec fn banked(ends: [End], side: Side) -> Int {
+  ends.sum(end => worth(measure.lead(end.pitch), side))
+}
 
 spec fn worth(lead: Lead?, side: Side) -> Int {
   match lead {
@@ -59,7 +60,7 @@ fn Contest.score_with(self, side: Side, pitch: Pitch) -> Int {
 }
 
 fn Contest.earlier_points(self, side: Side) -> Int {
-  @earlier_ends.sum(lead => points_for(side, lead))
+  @earlier_ends.sum(end => points_for(side, measure.lead(end.pitch)))
 }
 
 pub fn Contest.winner(self) -> Side? {
@@ -97,8 +98,33 @@ pub fn Contest.start_next_end(edit self) {
 
   lead = measure.lead(@end.pitch)
   opener = lead?.side else @end.opener.other()
-  @earlier_ends.push(lead)
-  @end = End.new(Ground.new(@ground_number, @end_number()), opener)
+  next = End.new(Ground.new(@ground_number, @end_number() + 1), opener)
+  @earlier_ends.push(replace(edit @end, next))
+}
+
+// A point in a match: an end, counted from 0, and how many throws it had had. A throw is known by
+// the place that it was made from.
+pub data Place { end: Size, throws: Size }
+
+pub fn Contest.end_at(self, index: Size) -> read End {
+  require index <= @earlier_ends.size
+
+  if index < @earlier_ends.size { @earlier_ends[index] } else { @end }
+}
+
+pub fn Contest.has_reached(self, place: Place) -> Bool {
+  place.end <= @earlier_ends.size and place.throws <= @end_at(place.end).turns.size
+}
+
+// The match as it stood at that place.
+pub fn Contest.rewound(self, place: Place) -> Contest {
+  require @has_reached(place)
+
+  Contest {
+    ground_number: @ground_number,
+    earlier_ends: @earlier_ends[..place.end],
+    end: @end_at(place.end).rewound(place.throws),
+  }
 }
 
 // Returns the throw from which the winner always had enough on the ground to win the match, or none

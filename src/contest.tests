@@ -5,7 +5,22 @@ import ./sketch { at, straight }
 // A match on smooth gravel in which you have these points already, and open the end.
 fn contest_at(points: Int) -> Contest {
   end = End.new(Ground.smooth(at(7, 4)), :you)
-  Contest { ground_number: 1, earlier_ends: [Lead { side: :you, points }], end }
+  Contest { ground_number: 1, earlier_ends: [end_worth(points)], end }
+}
+
+// A finished end in which this many of your balls lie near the jack, and the rest by the boards.
+fn end_worth(points: Int) -> End {
+  var end = End.new(Ground.smooth(at(7, 4)), :you)
+  while end.thrower() is some(side) {
+    card = end.cards(side).last() else panic("the thrower has no cards")
+    end.play(
+      side,
+      straight(if side is :rival { 8 } else if card > 9 - points { 3 } else { 0 }, card),
+    )
+  }
+
+  expect measure.lead(end.pitch) == Lead { side: :you, points }
+  end
 }
 
 // Throws what's left of the end along the top and bottom boards, far from the jack.
@@ -82,4 +97,22 @@ test "a match of any throws has one winner, and a throw that decided it" (seed: 
   turn = contest.decisive_turn() else panic("there's no decisive throw")
   expect contest.score(winner) >= 7 and contest.score(winner.other()) < 7
   expect measure.holder(motion.outcome(turn.before, turn.side, turn.throw)) == winner
+}
+
+test "a match can be rewound to just how it stood at any point" (seed: u32) {
+  var contest = Contest.new(1), rng = random.new(seed), snapshots: List<Contest> = [contest]
+  while contest.winner() is none {
+    if contest.end.thrower() is some(side) {
+      contest.play(side, rng.choice(contest.end.throws(side)) else panic("there's no throw"))
+    } else {
+      contest.start_next_end()
+    }
+
+    snapshots.push(contest)
+  }
+
+  for then in snapshots {
+    expect contest.rewound(Place { end: then.end_number() - 1, throws: then.end.turns.size })
+      == then
+  }
 }

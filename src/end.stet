@@ -163,6 +163,13 @@ pub fn End.play(edit self, side: Side, throw: Throw) {
   @turns.push(turn)
 }
 
+// The end as it stood once this many throws had been made.
+pub fn End.rewound(self, count: Size) -> End {
+  proved require count <= @turns.size
+
+  End { opener: @opener, pitch: @turns.get(count)?.before else @pitch, turns: @turns[..count] }
+}
+
 // Nobody is ever left with a card and nowhere to throw it from.
 pub proof fn a_start_is_free(end: End) {
   claim end.turns.size <= 12

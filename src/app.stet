@@ -7,7 +7,6 @@ import ./ground
 import ./pitch { Side }
 import ./rival { Level }
 import ./throw { Direction, Strength, Throw }
-import ./words
 
 pub type Stage =
   // The player is choosing a rival and a ground.
@@ -31,7 +30,6 @@ pub data App {
   asks_to_quit: Bool = false,
   // Whether the replay's captions have given way to the result.
   is_replay_over: Bool = false,
-  last_throw: Text = "",
 }
 
 const first_plan = Throw {
@@ -133,7 +131,6 @@ fn App.begin_throw(edit self, side: Side, throw: Throw) {
   playback = Playback.new(turn)
   var next = @contest
   next.play(side, throw)
-  @last_throw = words.summary(turn, playback.scenes)
   @stage = :throwing(playback, next)
 }
 
@@ -203,5 +200,4 @@ pub fn App.playback(self) -> read Playback? {
 pub fn App.start_next_end(edit self) {
   @contest.start_next_end()
   @plan = first_plan
-  @last_throw.clear()
 }

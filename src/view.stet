@@ -139,13 +139,7 @@ fn replay_commentary(app: App, playback: Playback, turn: Turn) -> (Text, Text) {
 
 fn resting_commentary(app: App) -> (Text, Text) {
   contest = app.contest
-  lead = measure.lead(contest.end.pitch)
-  news = if contest.end.turns.is_empty() {
-    words.opening(contest.end.opener)
-  } else {
-    "{app.last_throw} {words.standing(lead)}"
-  }
-
+  news = words.news(contest.end)
   if app.preview() is some(scenes) { return (news, words.forecast(scenes, app.shows_outcome)) }
 
   prompt: Text = match contest.end.thrower() {

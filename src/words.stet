@@ -1,11 +1,17 @@
 // The commentary.
 import ./contest { Contest }
-import ./end { Turn }
+import ./end { End, Turn }
 import ./film { Scene }
 import ./measure { Lead }
 import ./pitch { Kind, Side }
 
-pub table opening(opener: Side) -> Text {
+// The end's latest throw and who holds the end after it, or who opens if it has had none.
+pub fn news(end: End) -> Text {
+  turn = end.turns.last() else return opening(end.opener)
+  "{summary(turn, film.scenes(turn))} {standing(measure.lead(end.pitch))}"
+}
+
+table opening(opener: Side) -> Text {
   :you   => "You open this end."
   :rival => "The rival opens this end."
 }

@@ -173,3 +173,12 @@ test "a side's own ball is called another" {
   turn = Turn { side: :you, throw: straight(0, 8), before: pitch_of(["...Y"]) }
   expect summary(turn, film.scenes(turn)) == "You rolled an 8 into another of yours."
 }
+
+test "the news is who opens, and then the latest throw" {
+  var end = End.new(Ground.smooth(at(7, 4)), :rival)
+  expect news(end) == "The rival opens this end."
+  end.play(:rival, straight(4, 5))
+  expect news(end) == "The rival rolled a 5. The rival holds 1 point."
+  end.play(:you, straight(4, 8))
+  expect news(end) == "You rolled an 8 into a rival ball. The rival holds 1 point."
+}

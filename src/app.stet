@@ -4,6 +4,7 @@ import ./end { Turn }
 import ./film { Playback, Scene }
 import ./grid { Square }
 import ./ground
+import ./look_back { LookBack }
 import ./pitch { Side }
 import ./rival { Level }
 import ./throw { Direction, Strength, Throw }
@@ -17,6 +18,8 @@ pub type Stage =
   | throwing(Playback, Contest)
   // The match is over, and its decisive throw is being shown again.
   | replaying(Playback, Turn)
+  // An earlier throw is on the screen, and the stage that was there waits.
+  | looking_back(LookBack, Stage)
 
 pub data App {
   level: Level = :regular,
@@ -193,11 +196,36 @@ pub fn App.advance_replay(edit self) {
 pub fn App.playback(self) -> read Playback? {
   match @stage {
     :throwing(playback, _) | :replaying(playback, _) => playback
-    :choosing | :at_rest => none
+    :choosing | :at_rest | :looking_back(_, _) => none
   }
 }
 
 pub fn App.start_next_end(edit self) {
   @contest.start_next_end()
   @plan = first_plan
+}
+
+// The match whose end, scores and cards are on the screen.
+pub fn App.contest_shown(self) -> read Contest {
+  if @stage is :looking_back(look, _) { look.shown } else { @contest }
+}
+
+pub fn App.can_look_back(self) -> Bool {
+  is_calm = match @stage {
+    :at_rest => not @is_turn_of(:rival)
+    :replaying(_, _) => true
+    :choosing | :throwing(_, _) | :looking_back(_, _) => false
+  }
+
+  is_calm and not @contest.throw_places().is_empty()
+}
+
+pub fn App.open_look_back(edit self) {
+  look = LookBack.latest(@contest) else panic("there's no throw to look back on")
+  @stage = :looking_back(look, replace(edit @stage, :at_rest))
+}
+
+pub fn App.close_look_back(edit self) {
+  :looking_back(_, waiting) = replace(edit @stage, :at_rest) else panic("no look back is open")
+  @stage = waiting
 }

@@ -116,6 +116,16 @@ pub fn Contest.has_reached(self, place: Place) -> Bool {
   place.end <= @earlier_ends.size and place.throws <= @end_at(place.end).turns.size
 }
 
+// Where each throw so far was made from, in order.
+pub fn Contest.throw_places(self) -> List<Place> {
+  var places = List<Place>()
+  for end in 0..@end_number() {
+    places += List.filled_by(@end_at(end).turns.size, throws => Place { end, throws })
+  }
+
+  places
+}
+
 // The match as it stood at that place.
 pub fn Contest.rewound(self, place: Place) -> Contest {
   require @has_reached(place)

@@ -19,6 +19,7 @@ pub fn show(app: App) {
     show_side(app, :you, "You")
     show_side(app, :rival, "Rival: {app.level.title}")
     if app.is_turn_of(:you) { show_choices(app) }
+    if app.stage is :looking_back(_, _) { show_look_back_keys() }
   })
 }
 
@@ -41,11 +42,12 @@ fn show_menu(app: App) {
 
 fn show_side(app: App, side: Side, name: Str) {
   color = picture.color_of(:steel(side))
-  score = app.contest.score(side)
+  contest = app.contest_shown()
+  score = contest.score(side)
   pitch = if app.stage is :replaying(playback, _) {
     playback.current().pitch
   } else {
-    app.contest.end.pitch
+    contest.end.pitch
   }
 
   nearest =
@@ -59,7 +61,10 @@ fn show_side(app: App, side: Side, name: Str) {
 }
 
 fn card_runs(app: App, side: Side, card: Int) -> List<Run> {
-  if not app.contest.end.holds_card(side, card) { return [Run { text: "· ", style: muted }] }
+  if not app.contest_shown().end.holds_card(side, card) {
+    return [Run { text: "· ", style: muted }]
+  }
+
   is_picked = side is :you and app.is_turn_of(:you) and card == app.plan.strength
   style = Style { color: picture.color_of(:steel(side)), reverse: is_picked }
   [Run { text: "{card}", style }, Run { text: " " }]
@@ -76,6 +81,14 @@ fn show_choices(app: App) {
     show_field("v", [
       Run { text: if app.shows_outcome { "whole outcome" } else { "to first hit" } },
     ])
+  })
+}
+
+fn show_look_back_keys() {
+  ui.column(() => {
+    ui.label("Looking back", style: Style { bold: true })
+    show_field("← →", [Run { text: "throw by throw" }])
+    show_field("↑ ↓", [Run { text: "end by end" }])
   })
 }
 

@@ -3,9 +3,10 @@
 import extra/term_ui as ui
 import extra/tui { Style }
 import ./app { App }
-import ./contest { points_to_win }
+import ./contest { Contest, points_to_win }
 import ./end { Turn }
 import ./film { Playback }
+import ./look_back { LookBack }
 import ./measure
 import ./picture
 import ./pitch { Side }
@@ -74,7 +75,7 @@ fn show_key_help(edit app: App) {
 }
 
 fn show_match(edit app: App) {
-  contest = app.contest
+  contest = app.contest_shown()
   place = "ground {contest.ground_number} · end {contest.end_number()} · first to {points_to_win}"
   ui.label(" Boules on Squared Gravel · {place}", style: Style { bold: true })
   ui.row(height: :fixed(picture.height), gap: 2, () => {
@@ -89,6 +90,7 @@ fn show_match(edit app: App) {
   })
 
   handle_keys(edit app)
+  if app.can_look_back() and ui.is_pressed(:char('b'), help: "look back") { app.open_look_back() }
   if ui.is_pressed(:char('?'), help: "rules") { app.shows_rules = true }
   show_key_help(edit app)
 }
@@ -97,6 +99,10 @@ fn show_pitch(app: App) {
   ui.canvas(:fixed(picture.width), :fixed(picture.height), (edit frame) => {
     if app.playback() is some(playback) {
       return picture.draw_scenes(edit frame, playback.so_far())
+    }
+
+    if app.stage is :looking_back(look, _) {
+      return picture.draw_scenes(edit frame, film.scenes(look.turn()))
     }
 
     pitch = app.contest.end.pitch
@@ -124,7 +130,12 @@ fn commentary(app: App) -> (Text, Text) {
     :throwing(playback, _) => (live_caption(playback), "")
     :replaying(playback, turn) => replay_commentary(app, playback, turn)
     :at_rest => resting_commentary(app)
+    :looking_back(look, _) => look_back_commentary(look, app.contest)
   }
+}
+
+fn look_back_commentary(look: LookBack, contest: Contest) -> (Text, Text) {
+  (words.news(look.shown.end), words.position(contest, look.place))
 }
 
 fn replay_commentary(app: App, playback: Playback, turn: Turn) -> (Text, Text) {
@@ -176,6 +187,21 @@ fn handle_keys(edit app: App) {
       if ui.is_pressed(:char('n'), help: "new match") { app.choose_again() }
     }
     :at_rest => handle_resting_keys(edit app)
+    :looking_back(_, _) => handle_look_back_keys(edit app)
+  }
+}
+
+// The sidebar lists the arrows.
+fn handle_look_back_keys(edit app: App) {
+  if edit app.stage is :looking_back(look, _) {
+    if ui.is_pressed(:left) { look.change_throw(app.contest, -1) }
+    if ui.is_pressed(:right) { look.change_throw(app.contest, 1) }
+    if ui.is_pressed(:up) { look.change_end(app.contest, -1) }
+    if ui.is_pressed(:down) { look.change_end(app.contest, 1) }
+  }
+
+  if ui.is_pressed(:escape, help: "back") or ui.is_pressed(:char('b'), help: "back") {
+    app.close_look_back()
   }
 }
 

@@ -1,6 +1,6 @@
 // A Session runs the view with no terminal.
 import random
-import ./contest { Contest }
+import ./contest { Place }
 import ./grid { Square }
 import ./ground { Ground }
 import ./motion
@@ -522,4 +522,119 @@ test "on any screen of a match, no one key quits, and keys behind the question c
     expect player.app == before and not player.session.has_quit()
     player.session.advance(500ms * rng.below(3))
   }
+}
+
+// What the sidebar has beside this label, from top to bottom.
+fn fields(screen: Str, label: Str) -> List<Text> {
+  screen.lines().filter_map(line => {
+    beside_pitch = try line.cut_text("▌").1
+    value = try beside_pitch.trim().strip_prefix(label)
+    "{value.trim()}"
+  })
+}
+
+// The two lines of commentary, and then the key help.
+fn footer(screen: Str) -> List<Text> { screen.lines()[21..].map(line => "{line.trim()}") }
+
+// A player against the regular who has made one throw with these keys, and is to throw again.
+fn Player.after_opening(keys: Str) -> Player {
+  var player = Player.at_menu()
+  _ = player.press("\r{keys}\r")
+  _ = player.watch()
+  player
+}
+
+test "b does nothing before the first throw, while a ball rolls or while the rival thinks" {
+  var player = Player.at_menu()
+  for keys in ["", "\r", "4\r", " ", " "] {
+    screen = player.press(keys)
+    expect player.press("b") == screen and not screen.contains("look back")
+  }
+
+  expect footer(player.press(" "))[2].contains("b look back")
+}
+
+test "b looks back at both sides' throws, and then goes back to the throw that was set up" {
+  var player = Player.after_opening("4")
+  noted = player.press("{down}d8")
+  latest = player.press("b")
+  expect footer(latest) == [
+    "The rival rolled a 5. The rival holds 1 point.",
+    "End 1, throw 2 of 2.",
+    "escape back  b back  ? rules  q quit",
+  ]
+  expect latest.contains("← →") and latest.contains("↑ ↓") and not latest.contains("Your throw")
+  for key in [right, up, down, "h", "\r", " ", "d", "9", "l", "v", "n", "r", "y"] {
+    expect player.press(key) == latest
+  }
+
+  first = player.press(left)
+  expect footer(first)[..2] == ["You rolled a 4. You hold 1 point.", "End 1, throw 1 of 2."]
+  expect seen_on(first)[4].find('Y') == 2 and not seen_on(first).any(row => row.has('R'))
+  expect first.contains("▐ 4   3  ▄██▄")
+  expect fields(first, "distance²") == ["20", ""]
+  expect fields(first, "cards") == ["· 5 6 7 8 9", "4 5 6 7 8 9"]
+  expect player.press(left) == first and player.press(right) == latest
+  expect player.press(each(escape, "b")) == noted
+}
+
+test "in the look back, q, the rules and a small terminal act as elsewhere" {
+  var player = Player.after_opening("4")
+  looking = player.press("b{left}")
+  expect player.hesitate() == looking
+  expect player.press("?").contains("Glancing") and player.press(escape) == looking
+
+  player.session.resize((60, 20))
+  expect player.press("{right}b").contains("at least 80 by 24")
+  player.session.resize((80, 24))
+  expect player.press("") == looking
+}
+
+test "an end that has had no throw can't be looked back at" {
+  var player = Player.after_win()
+  player.app.contest = player.app.contest.rewound(Place { end: 1, throws: 0 })
+  expect player.press("").contains("end 2") and player.app.is_turn_of(:you)
+  latest = player.press("b")
+  expect latest.contains("End 1, throw 12 of 12.") and latest.contains("· end 1 ·")
+  expect player.press(right) == latest and player.press(down) == latest
+}
+
+// All that the look back has to repeat of a screen.
+fn facts(screen: Str) -> List<Text> {
+  ["{screen.lines()[0]}", footer(screen)[0]]
+    + without_rough(seen_on(screen))
+    + ["score", "cards", "distance²"].flat_map(label => fields(screen, label))
+}
+
+test "the look back repeats each throw of a match as it was shown, and changes nothing" {
+  var player = Player.new(), seen = List<List<Text>>()
+  while player.app.is_match_under_way() {
+    if player.app.contest.is_end_over() { _ = player.press("n") }
+    if player.app.is_turn_of(:you) {
+      player.app.plan.start = player.app.contest.end.throws(:you)[0].start
+    }
+
+    seen.push(facts(player.press(if player.app.is_turn_of(:you) { "\r " } else { "  " })))
+  }
+
+  before = copy player.app
+  _ = player.press("b")
+  for index, then in reverse seen {
+    screen = player.press("")
+    expect facts(screen) == then
+    expect footer(screen)[1] == "End {index / 12 + 1}, throw {index % 12 + 1} of 12."
+    _ = player.press(left)
+  }
+
+  _ = player.press("b")
+  expect seen.size > 12 and player.app == before
+}
+
+test "the replay, and the pause before it, wait behind the look back" {
+  var player = Player.after_win()
+  waiting = player.press(each("", "   "))
+  looking = player.press("b")
+  player.session.advance(10s)
+  expect looking.contains("throw 12 of 12.") and player.press("") == looking
+  expect player.press(escape) == waiting and player.watch().contains("That throw decided it.")
 }

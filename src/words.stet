@@ -1,5 +1,5 @@
 // The commentary.
-import ./contest { Contest }
+import ./contest { Contest, Place }
 import ./end { End, Turn }
 import ./film { Scene }
 import ./measure { Lead }
@@ -86,6 +86,11 @@ pub fn result(contest: Contest) -> Text {
     some(:rival) => "The rival takes the end."
     none => "Nobody scores in this end."
   }
+}
+
+// Which throw was made from this place, out of those that its end has had so far.
+pub fn position(contest: Contest, place: Place) -> Text {
+  "End {place.end + 1}, throw {place.throws + 1} of {contest.end_at(place.end).turns.size}."
 }
 
 fn subject(side: Side) -> Str {

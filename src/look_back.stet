@@ -1,0 +1,35 @@
+// Going over the throws of a match. Nothing here changes the match itself.
+import ./contest { Contest, Place }
+import ./end { Turn }
+
+pub type LookBack {
+  pub readonly place: Place,
+  // The match just after the throw that's on the screen.
+  pub readonly shown: Contest,
+}
+
+// Returns none if the match has had no throw.
+pub fn LookBack.latest(contest: Contest) -> LookBack? {
+  LookBack.at(contest, try contest.throw_places().last())
+}
+
+fn LookBack.at(contest: Contest, place: Place) -> LookBack {
+  LookBack { place, shown: contest.rewound(Place { ..place, throws: place.throws + 1 }) }
+}
+
+// The throw that's on the screen.
+pub fn LookBack.turn(self) -> read Turn { @shown.end.turns[@place.throws] }
+
+pub fn LookBack.change_throw(edit self, contest: Contest, by_steps: Int) {
+  places = contest.throw_places()
+  index = places.find(@place) else panic("the match waits while it's looked back on")
+  if places.get(index + by_steps) is some(place) { self = LookBack.at(contest, place) }
+}
+
+// Goes to the first throw of another end, if that has had one.
+pub fn LookBack.change_end(edit self, contest: Contest, by_steps: Int) {
+  if contest.throw_places().first_where(place => place.end == @place.end + by_steps)
+      is some(first) {
+    self = LookBack.at(contest, first)
+  }
+}

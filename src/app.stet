@@ -7,7 +7,7 @@ import ./ground
 import ./look_back { LookBack }
 import ./pitch { Side }
 import ./rival { Level }
-import ./throw { Direction, Strength, Throw }
+import ./throw { Delivery, Direction, Strength, Throw }
 
 pub type Stage =
   // The player is choosing a rival and a ground.
@@ -21,6 +21,9 @@ pub type Stage =
   // An earlier throw is on the screen, and the stage that was there waits.
   | looking_back(LookBack, Stage)
 
+// Whether the player has had a hint in this turn, and has changed the throw since.
+pub type Hint = unasked | showing | changed
+
 pub data App {
   level: Level = :regular,
   contest: Contest,
@@ -33,6 +36,8 @@ pub data App {
   asks_to_quit: Bool = false,
   // Whether the replay's captions have given way to the result.
   is_replay_over: Bool = false,
+  hint: Hint = :unasked,
+  hint_count: Int = 0,
 }
 
 const first_plan = Throw {
@@ -70,27 +75,46 @@ pub fn App.is_turn_of(self, side: Side) -> Bool {
   @stage is :at_rest and @contest.end.thrower() == side
 }
 
+// A hint stays on the screen until the throw really changes.
+fn App.change_plan(edit self, plan: Throw) {
+  if @hint is :showing and plan != @plan { @hint = :changed }
+  @plan = plan
+}
+
 pub fn App.move_start(edit self, right: Int, down: Int) {
-  if @plan.start.shifted(right, down) is some(square) and square.is_start() { @plan.start = square }
+  if @plan.start.shifted(right, down) is some(square) and square.is_start() {
+    @change_plan(Throw { ..@plan, start: square })
+  }
 }
 
 pub fn App.turn_direction(edit self) {
-  @plan.direction = match @plan.direction {
+  direction: Direction = match @plan.direction {
     :straight => :up
     :up => :down
     :down => :straight
   }
+
+  @change_plan(Throw { ..@plan, direction })
 }
 
 pub fn App.switch_delivery(edit self) {
-  @plan.delivery = match @plan.delivery {
+  delivery: Delivery = match @plan.delivery {
     :roll => :lob
     :lob => :roll
   }
+
+  @change_plan(Throw { ..@plan, delivery })
 }
 
 pub fn App.pick_card(edit self, card: Strength) {
-  if @contest.end.holds_card(:you, card) { @plan.strength = card }
+  if @contest.end.holds_card(:you, card) { @change_plan(Throw { ..@plan, strength: card }) }
+}
+
+pub fn App.give_hint(edit self) {
+  if not @is_turn_of(:you) { return }
+  if @hint is :unasked { @hint_count += 1 }
+  @plan = rival.choose(@contest.end, :you, :champion)
+  @hint = :showing
 }
 
 // What the planned throw would do, or none if it can't be made now.
@@ -135,6 +159,7 @@ fn App.begin_throw(edit self, side: Side, throw: Throw) {
   var next = @contest
   next.play(side, throw)
   @stage = :throwing(playback, next)
+  @hint = :unasked
 }
 
 pub fn App.advance_throw(edit self) {

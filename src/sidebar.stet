@@ -57,7 +57,12 @@ fn show_side(app: App, side: Side, name: Str) {
     show_field("score", [Run { text: "{score}", style: Style { bold: true } }])
     show_field("cards", end.all_cards.flat_map(card => card_runs(app, side, card)))
     show_field("distance²", [Run { text: nearest.join(" ") }])
+    if side is :you { show_count("hints", app.hint_count) }
   })
+}
+
+fn show_count(label: Str, count: Int) {
+  if count > 0 { show_field(label, [Run { text: "{count}" }]) }
 }
 
 fn card_runs(app: App, side: Side, card: Int) -> List<Run> {

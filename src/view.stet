@@ -150,7 +150,7 @@ fn replay_commentary(app: App, playback: Playback, turn: Turn) -> (Text, Text) {
 
 fn resting_commentary(app: App) -> (Text, Text) {
   contest = app.contest
-  news = words.news(contest.end)
+  news = if app.hint is :showing { words.hint(app.plan) } else { words.news(contest.end) }
   if app.preview() is some(scenes) { return (news, words.forecast(scenes, app.shows_outcome)) }
 
   prompt: Text = match contest.end.thrower() {
@@ -244,4 +244,5 @@ fn handle_planning_keys(edit app: App) {
   }
 
   if ui.is_pressed(:enter, help: "throw") { app.throw_as_planned() }
+  if ui.is_pressed(:char('h'), help: "hint") { app.give_hint() }
 }

@@ -4,6 +4,7 @@ import ./end { End, Turn }
 import ./film { Scene }
 import ./measure { Lead }
 import ./pitch { Kind, Side }
+import ./throw { Throw }
 
 // The end's latest throw and who holds the end after it, or who opens if it has had none.
 pub fn news(end: End) -> Text {
@@ -15,6 +16,8 @@ table opening(opener: Side) -> Text {
   :you   => "You open this end."
   :rival => "The rival opens this end."
 }
+
+pub fn hint(throw: Throw) -> Text { "Hint: {throw.delivery.name} the {throw.strength}." }
 
 // What a side threw, and what it hit first.
 pub fn summary(turn: Turn, scenes: [Scene]) -> Text {

@@ -182,3 +182,8 @@ test "the news is who opens, and then the latest throw" {
   end.play(:you, straight(4, 8))
   expect news(end) == "You rolled an 8 into a rival ball. The rival holds 1 point."
 }
+
+test "a hint says whether to roll or lob" {
+  expect hint(straight(0, 4)) == "Hint: roll the 4."
+  expect hint(Throw { ..straight(0, 8), delivery: :lob }) == "Hint: lob the 8."
+}

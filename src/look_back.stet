@@ -1,11 +1,14 @@
 // Going over the throws of a match. Nothing here changes the match itself.
 import ./contest { Contest, Place }
 import ./end { Turn }
+import ./rival
 
 pub type LookBack {
   pub readonly place: Place,
   // The match just after the throw that's on the screen.
   pub readonly shown: Contest,
+  // Whether that's the champion's choice, in place of the player's own.
+  pub readonly shows_champion: Bool = false,
 }
 
 // Returns none if the match has had no throw.
@@ -32,4 +35,28 @@ pub fn LookBack.change_end(edit self, contest: Contest, by_steps: Int) {
       is some(first) {
     self = LookBack.at(contest, first)
   }
+}
+
+pub fn LookBack.is_yours(self) -> Bool { @turn().side is :you }
+
+// Shows the champion's choice in place of the player's throw, or the player's again.
+pub fn LookBack.switch_champion(edit self, contest: Contest) {
+  if @shows_champion {
+    self = LookBack.at(contest, @place)
+    return
+  }
+
+  var imagined = contest.rewound(@place)
+  if imagined.end.thrower() == :you {
+    imagined.play(:you, rival.choose(imagined.end, :you, :champion))
+    self = LookBack { place: @place, shown: imagined, shows_champion: true }
+  }
+}
+
+// Whether the throw on the screen spends the card that the real one did, and leaves the balls as
+// that did.
+pub fn LookBack.matches_real_throw(self, contest: Contest) -> Bool {
+  real = LookBack.at(contest, @place)
+  @turn().throw.strength == real.turn().throw.strength
+    and @shown.end.pitch.lies_like(real.shown.end.pitch)
 }

@@ -42,6 +42,11 @@ pub fn Pitch.ball_beside(self, square: Square, heading: Heading) -> Size? {
 
 pub fn Pitch.is_free(self, square: Square) -> Bool { @balls.all(ball => ball.square != square) }
 
+// A side's balls are all alike, so this ignores which of them lies where.
+pub fn Pitch.lies_like(self, other: Pitch) -> Bool {
+  @balls.size == other.balls.size and @balls.all(ball => other.balls.has(ball))
+}
+
 pub fn Pitch.add(edit self, side: Side, square: Square) {
   proved require @is_free(square)
 

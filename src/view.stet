@@ -135,7 +135,15 @@ fn commentary(app: App) -> (Text, Text) {
 }
 
 fn look_back_commentary(look: LookBack, contest: Contest) -> (Text, Text) {
-  (words.news(look.shown.end), words.position(contest, look.place))
+  story: Text = if not look.shows_champion {
+    words.news(look.shown.end)
+  } else if look.matches_real_throw(contest) {
+    "The champion would have done the same."
+  } else {
+    words.champions_choice(look.turn().throw, measure.lead(look.shown.end.pitch))
+  }
+
+  (story, words.position(contest, look.place))
 }
 
 fn replay_commentary(app: App, playback: Playback, turn: Turn) -> (Text, Text) {
@@ -198,6 +206,10 @@ fn handle_look_back_keys(edit app: App) {
     if ui.is_pressed(:right) { look.change_throw(app.contest, 1) }
     if ui.is_pressed(:up) { look.change_end(app.contest, -1) }
     if ui.is_pressed(:down) { look.change_end(app.contest, 1) }
+    if look.is_yours() {
+      other = if look.shows_champion { "your throw" } else { "champion" }
+      if ui.is_pressed(:char('h'), help: other) { look.switch_champion(app.contest) }
+    }
   }
 
   if ui.is_pressed(:escape, help: "back") or ui.is_pressed(:char('b'), help: "back") {

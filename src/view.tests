@@ -704,3 +704,36 @@ test "h does nothing unless it's the player's turn" {
   player = Player.after_win()
   expect player.press("") == player.press("h") and player.press(" ") == player.press("h")
 }
+
+test "looking back, h shows the champion's choice in place of the player's, and counts nothing" {
+  var player = Player.after_opening("4")
+  noted = player.press("{down}d8")
+  latest = player.press("b")
+  mine = player.press(left)
+  expect footer(mine)[2].starts_with("h champion")
+
+  champions = player.press("h")
+  expect footer(champions)[..2]
+    == ["The champion would have rolled a 4. You hold 1 point.", "End 1, throw 1 of 2."]
+  expect footer(champions)[2].starts_with("h your throw")
+  expect seen_on(champions)[7].find('Y') == 5 and not seen_on(champions)[4].has('Y')
+  expect fields(champions, "distance²") == ["2", ""]
+  expect player.hesitate() == champions and player.press("{left}{up}{down}") == champions
+
+  expect player.press("h") == mine
+  expect player.press("h{right}") == latest and player.press(left) == mine
+  expect player.press(each("b", "hb")) == noted and fields(noted, "hints").is_empty()
+}
+
+test "the champion would have done the same only with the same card and the same outcome" {
+  var lobber = Player.after_opening("{right}{down.repeat(3)}4l")
+  expect seen_on(lobber.press("b{left}"))[7].find('Y') == 5
+  expect footer(lobber.press("h"))[0] == "The champion would have done the same."
+
+  var roller = Player.after_opening("{down.repeat(3)}6")
+  mine = roller.press("b{left}")
+  expect seen_on(mine)[7].find('Y') == 5 and fields(mine, "cards")[0] == "4 5 · 7 8 9"
+  champions = roller.press("h")
+  expect footer(champions)[0] == "The champion would have rolled a 4. You hold 1 point."
+  expect fields(champions, "cards")[0] == "· 5 6 7 8 9"
+}

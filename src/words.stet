@@ -21,15 +21,24 @@ pub fn hint(throw: Throw) -> Text { "Hint: {throw.delivery.name} the {throw.stre
 
 // What a side threw, and what it hit first.
 pub fn summary(turn: Turn, scenes: [Scene]) -> Text {
-  verb = if turn.throw.delivery is :lob { "lobbed" } else { "rolled" }
-  article = if turn.throw.strength == 8 { "an" } else { "a" }
   hit = if scenes.first_where(scene => scene.is_hit()) is some(scene) {
     " into {target(scene)}"
   } else {
     ""
   }
 
-  "{subject(turn.side)} {verb} {article} {turn.throw.strength}{hit}."
+  "{subject(turn.side)} {thrown(turn.throw)}{hit}."
+}
+
+// This leaves out what the throw hits, or the longest lines wouldn't fit in 80 columns.
+pub fn champions_choice(throw: Throw, lead: Lead?) -> Text {
+  "The champion would have {thrown(throw)}. {standing(lead)}"
+}
+
+fn thrown(throw: Throw) -> Text {
+  verb = if throw.delivery is :lob { "lobbed" } else { "rolled" }
+  article = if throw.strength == 8 { "an" } else { "a" }
+  "{verb} {article} {throw.strength}"
 }
 
 pub fn caption(scene: Scene) -> Text {

@@ -187,3 +187,9 @@ test "a hint says whether to roll or lob" {
   expect hint(straight(0, 4)) == "Hint: roll the 4."
   expect hint(Throw { ..straight(0, 8), delivery: :lob }) == "Hint: lob the 8."
 }
+
+test "the champion's choice is told with the points that it would leave" {
+  lob = Throw { ..straight(0, 8), delivery: :lob }
+  expect champions_choice(lob, Lead { side: :you, points: 1 })
+    == "The champion would have lobbed an 8. You hold 1 point."
+}

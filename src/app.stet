@@ -38,6 +38,7 @@ pub data App {
   is_replay_over: Bool = false,
   hint: Hint = :unasked,
   hint_count: Int = 0,
+  retry_count: Int = 0,
 }
 
 const first_plan = Throw {
@@ -253,4 +254,20 @@ pub fn App.open_look_back(edit self) {
 pub fn App.close_look_back(edit self) {
   :looking_back(_, waiting) = replace(edit @stage, :at_rest) else panic("no look back is open")
   @stage = waiting
+}
+
+pub fn App.asks_to_take_back(self) -> Bool {
+  @stage is :looking_back(look, _) and look.asks_to_take_back
+}
+
+// Takes back the throw that's being looked at and every later one, and sets that throw up again.
+pub fn App.take_back(edit self) {
+  :looking_back(look, _) = replace(edit @stage, :at_rest) else panic("no look back is open")
+
+  // This comes from the match, since the screen may be showing the champion's choice.
+  @plan = @contest.end_at(look.place.end).turns[look.place.throws].throw
+  @contest = @contest.rewound(look.place)
+  @is_replay_over = false
+  @hint = :unasked
+  @retry_count += 1
 }

@@ -9,6 +9,7 @@ pub type LookBack {
   pub readonly shown: Contest,
   // Whether that's the champion's choice, in place of the player's own.
   pub readonly shows_champion: Bool = false,
+  pub asks_to_take_back: Bool = false,
 }
 
 // Returns none if the match has had no throw.
@@ -24,9 +25,18 @@ fn LookBack.at(contest: Contest, place: Place) -> LookBack {
 pub fn LookBack.turn(self) -> read Turn { @shown.end.turns[@place.throws] }
 
 pub fn LookBack.change_throw(edit self, contest: Contest, by_steps: Int) {
-  places = contest.throw_places()
-  index = places.find(@place) else panic("the match waits while it's looked back on")
-  if places.get(index + by_steps) is some(place) { self = LookBack.at(contest, place) }
+  if contest.throw_places().get(@earlier_throws(contest) + by_steps) is some(place) {
+    self = LookBack.at(contest, place)
+  }
+}
+
+fn LookBack.earlier_throws(self, contest: Contest) -> Size {
+  contest.throw_places().find(@place) else panic("the match waits while it's looked back on")
+}
+
+// This throw and every later one, by either side.
+pub fn LookBack.throws_to_take_back(self, contest: Contest) -> Int {
+  contest.throw_places().size - @earlier_throws(contest)
 }
 
 // Goes to the first throw of another end, if that has had one.

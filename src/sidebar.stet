@@ -19,7 +19,7 @@ pub fn show(app: App) {
     show_side(app, :you, "You")
     show_side(app, :rival, "Rival: {app.level.title}")
     if app.is_turn_of(:you) { show_choices(app) }
-    if app.stage is :looking_back(_, _) { show_look_back_keys() }
+    if app.stage is :looking_back(look, _) and not look.asks_to_take_back { show_look_back_keys() }
   })
 }
 
@@ -57,7 +57,10 @@ fn show_side(app: App, side: Side, name: Str) {
     show_field("score", [Run { text: "{score}", style: Style { bold: true } }])
     show_field("cards", end.all_cards.flat_map(card => card_runs(app, side, card)))
     show_field("distance²", [Run { text: nearest.join(" ") }])
-    if side is :you { show_count("hints", app.hint_count) }
+    if side is :you {
+      show_count("hints", app.hint_count)
+      show_count("retries", app.retry_count)
+    }
   })
 }
 

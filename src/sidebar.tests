@@ -67,6 +67,14 @@ test "each side has its own score, and its nearest four distances" {
   ]
 }
 
+test "the counts of help are under your distances, and leave room for the choices" {
+  lines = lines_of(App { ..app_in_play(), hint_count: 12, retry_count: 3 })
+  expect lines[3..7] == ["distance² 8", "hints     12", "retries   3", ""]
+  expect lines.last() == "v         to first hit"
+  expect lines_of(App { ..app_in_play(), retry_count: 1 })[3..6]
+    == ["distance² 8", "retries   1", ""]
+}
+
 test "the choices follow the plan" {
   var app = app_in_play()
   app.turn_direction()

@@ -91,7 +91,10 @@ fn show_match(edit app: App) {
 
   handle_keys(edit app)
   if app.can_look_back() and ui.is_pressed(:char('b'), help: "look back") { app.open_look_back() }
-  if ui.is_pressed(:char('?'), help: "rules") { app.shows_rules = true }
+  if not app.asks_to_take_back() and ui.is_pressed(:char('?'), help: "rules") {
+    app.shows_rules = true
+  }
+
   show_key_help(edit app)
 }
 
@@ -141,6 +144,10 @@ fn look_back_commentary(look: LookBack, contest: Contest) -> (Text, Text) {
     "The champion would have done the same."
   } else {
     words.champions_choice(look.turn().throw, measure.lead(look.shown.end.pitch))
+  }
+
+  if look.asks_to_take_back {
+    return (story, words.take_back_question(look.throws_to_take_back(contest)))
   }
 
   (story, words.position(contest, look.place))
@@ -195,6 +202,7 @@ fn handle_keys(edit app: App) {
       if ui.is_pressed(:char('n'), help: "new match") { app.choose_again() }
     }
     :at_rest => handle_resting_keys(edit app)
+    :looking_back(look, _) if look.asks_to_take_back => handle_take_back_keys(edit app)
     :looking_back(_, _) => handle_look_back_keys(edit app)
   }
 }
@@ -209,11 +217,19 @@ fn handle_look_back_keys(edit app: App) {
     if look.is_yours() {
       other = if look.shows_champion { "your throw" } else { "champion" }
       if ui.is_pressed(:char('h'), help: other) { look.switch_champion(app.contest) }
+      if ui.is_pressed(:enter, help: "try again") { look.asks_to_take_back = true }
     }
   }
 
   if ui.is_pressed(:escape, help: "back") or ui.is_pressed(:char('b'), help: "back") {
     app.close_look_back()
+  }
+}
+
+fn handle_take_back_keys(edit app: App) {
+  if ui.is_pressed(:char('y'), help: "take back") { return app.take_back() }
+  if ui.is_pressed(:char('n'), help: "cancel") or ui.is_pressed(:escape, help: "cancel") {
+    if edit app.stage is :looking_back(look, _) { look.asks_to_take_back = false }
   }
 }
 

@@ -737,3 +737,131 @@ test "the champion would have done the same only with the same card and the same
   expect footer(champions)[0] == "The champion would have rolled a 4. You hold 1 point."
   expect fields(champions, "cards")[0] == "· 5 6 7 8 9"
 }
+
+test "Enter asks before it takes throws back, and only an answer or q does anything" {
+  var player = Player.after_opening("4")
+  looking = player.press("b{left}{each("", "h")}")
+  expect footer(looking)[2].ends_with("enter try again  escape back  b back  ? rules  q quit")
+  asking = player.press("\r")
+  expect footer(asking)[1..] == [
+    "Take back 2 throws, and play on from there?",
+    "y take back  n cancel  escape cancel  q quit",
+  ]
+  expect not asking.contains("← →")
+  for key in ["\r", " ", right, left, up, down, "b", "h", "?", "r", "v", "9"] {
+    expect player.press(key) == asking
+  }
+
+  expect player.hesitate() == asking
+  expect player.press(each("n", escape)) == looking
+}
+
+test "y takes the throws back, sets up the one that was really made, and the rival answers anew" {
+  var player = Player.after_opening("4")
+  screen = player.press("b{left}\rnh\ry")
+  expect seen_on(screen).all(row => not row.has('Y') and not row.has('R'))
+  expect fields(screen, "cards") == ["4 5 6 7 8 9", "4 5 6 7 8 9"]
+  expect footer(screen)[0] == "You open this end." and player.app.plan == straight(4, 4)
+  expect fields(screen, "retries") == ["1"] and fields(screen, "hints").is_empty()
+  expect player.press("b") == screen
+
+  _ = player.press("{down.repeat(3)}6\r")
+  answered = player.watch()
+  expect answered.contains("The rival lobbed a 6")
+  expect seen_on(answered)[6].find('R') == 5 and seen_on(answered)[8].find('Y') == 5
+}
+
+test "taking back begins a new turn, which has no hint yet" {
+  var player = Player.after_opening("4")
+  screen = player.press("hb{left}\ry")
+  expect footer(screen)[0] == "You open this end." and fields(screen, "hints") == ["1"]
+  expect fields(player.press("hh"), "hints") == ["2"]
+}
+
+// Plays the end out by the hints, and returns the screen as the last ball comes to rest.
+fn Player.follow_hints(edit self) -> Text {
+  while @app.contest.end.thrower() is some(side) {
+    _ = @press(if side is :you { "h\r " } else { "  " })
+  }
+
+  @press("")
+}
+
+test "the look back crosses ends, and throws can be taken back from an earlier one" {
+  set_time_limit(120s)
+  var player = Player.at_menu()
+  first_screen = player.press("\r")
+  expect player.follow_hints().contains("You take the end.")
+  expect player.press("b").contains("End 1, throw 12 of 12.")
+  last = player.press("bnb")
+  expect last.contains("End 1, throw 12 of 12.") and seen_on(last)[7].find('o') == 10
+  expect fields(last, "score") == ["2", "0"] and fields(player.press(left), "score") == ["0", "0"]
+
+  _ = player.press(escape)
+  _ = player.press("h\r")
+  _ = player.watch()
+  expect player.press("b").contains("End 2, throw 2 of 2.")
+  first = player.press(up)
+  expect first.contains("End 1, throw 1 of 12.") and first.contains("· end 1 ·")
+  expect seen_on(first)[6].find('o') == 6 and seen_on(first)[..4] == seen_on(first_screen)[..4]
+  expect fields(first, "hints") == ["7"] and player.press(up) == first
+  second = player.press(down)
+  expect second.contains("End 2, throw 1 of 2.") and second.contains("· end 2 ·")
+  expect seen_on(second)[4].find('o') == 7
+  expect player.press(left).contains("End 1, throw 12 of 12.") and player.press(right) == second
+
+  expect player.press("{up}\r").contains("Take back 14 throws, and play on from there?")
+  again = player.press("y")
+  expect again.contains("· end 1 ·") and fields(again, "score") == ["0", "0"]
+  expect fields(again, "hints") == ["7"] and fields(again, "retries") == ["1"]
+  expect fields(player.press("h"), "hints") == ["8"]
+}
+
+// A player who has just beaten the regular by following every hint.
+fn Player.after_hinted_win() -> Player {
+  var player = Player.at_menu()
+  _ = player.press("\r")
+  for keys in ["n", "n", ""] {
+    _ = player.follow_hints()
+    _ = player.press(keys)
+  }
+
+  screen = player.press("")
+  expect screen.contains("You win the match, 8 to 0!") and screen.contains("· end 3 ·")
+  expect fields(screen, "hints") == ["18"]
+  player
+}
+
+test "a won match can be looked back on during its replay, and q then quits at once" {
+  set_time_limit(120s)
+  var player = Player.after_hinted_win()
+  replaying = player.press("   ")
+  expect replaying.contains("Replay of the decisive throw")
+  expect footer(player.press("b"))[..2]
+    == ["You rolled a 5 into another of yours. You hold 3 points.", "End 3, throw 12 of 12."]
+  player.session.advance(10s)
+  _ = player.press("")
+  expect player.press(escape) == replaying
+  _ = player.press("b{up}q")
+  expect player.session.has_quit()
+}
+
+test "taking back the last throw puts a won match under way again" {
+  set_time_limit(120s)
+  var player = Player.after_hinted_win()
+  expect player.press("b\r").contains("Take back 1 throw, and play on from there?")
+  screen = player.press("y")
+  expect fields(screen, "score") == ["5", "0"] and fields(screen, "cards")[0] == "· 5 · · · ·"
+  expect footer(screen)[0] == "You rolled a 7 into another of yours. You hold 2 points."
+  expect player.hesitate() == screen
+
+  _ = player.press("\r")
+  won = player.watch()
+  expect won.contains("That throw decided it. You win the match, 8 to 0!")
+  expect footer(won)[0].starts_with("You rolled a 7")
+  expect fields(won, "hints") == ["18"] and fields(won, "retries") == ["1"]
+
+  fresh = player.press("n\r")
+  expect not fresh.contains("hints") and not fresh.contains("retries")
+  expect player.press("b") == fresh
+}

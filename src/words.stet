@@ -105,6 +105,10 @@ pub fn position(contest: Contest, place: Place) -> Text {
   "End {place.end + 1}, throw {place.throws + 1} of {contest.end_at(place.end).turns.size}."
 }
 
+pub fn take_back_question(count: Int) -> Text {
+  "Take back {count.with_noun("throw", "throws")}, and play on from there?"
+}
+
 fn subject(side: Side) -> Str {
   match side {
     :you => "You"

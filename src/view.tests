@@ -496,8 +496,9 @@ test "q asks on every screen of a match until one shows the winner, and staying 
 test "no order of keys and pauses breaks the screen" (seed: u32) {
   var player = Player { ..Player.new(), app: App { ..App.new(), level: :novice } }
   var rng = random.new(seed)
-  keys = ["\r", "\r", "\r", " ", " ", " ", left, right, "d", "l", "v", "4", "9", "?", "r", "n"]
-  for _ in 0..60 {
+  usual: List<Str> = ["\r", "\r", "\r", " ", " ", " ", left, right, "d", "l", "v", "4", "9", "?"]
+  keys = usual + ["r", "n", "b", "b", "y", up, down]
+  for _ in 0..80 {
     screen = player.press(keys[rng.below(keys.size)])
     expect screen.contains("q quit") and screen.count("…") == screen.count("thinking…")
     player.session.advance(500ms * rng.below(3))
@@ -508,7 +509,23 @@ test "on any screen of a match, no one key quits, and keys behind the question c
   seed: u32,
 ) {
   var player = Player.new(), rng = random.new(seed)
-  strays: List<Str> = ["\r", "\r", " ", " ", up, right, "d", "l", "v", "4", "9", "?", "r"]
+  strays: List<Str> = [
+    "\r",
+    "\r",
+    " ",
+    " ",
+    up,
+    right,
+    "d",
+    "l",
+    "v",
+    "4",
+    "9",
+    "?",
+    "r",
+    "b",
+    left,
+  ]
   keys = strays + ["y", "n", escape]
   for _ in 0..30 {
     player.session.resize(if rng.below(5) == 0 { (60, 20) } else { (80, 24) })
@@ -864,4 +881,69 @@ test "taking back the last throw puts a won match under way again" {
   fresh = player.press("n\r")
   expect not fresh.contains("hints") and not fresh.contains("retries")
   expect player.press("b") == fresh
+}
+
+// The model is a copy of the whole program's state, made just before each throw of the player's.
+test "taking back restores all but the counts, and the same throws then give the same match" (
+  seed: u32,
+) {
+  set_time_limit(120s)
+  var player = Player.new(), rng = random.new(seed), saved = List<(Int, App)>()
+  var thrown = 0
+  stop = rng.between(2, 40)
+  while player.app.is_match_under_way() and (thrown < stop or player.app.is_turn_of(:rival)) {
+    if player.app.contest.is_end_over() { _ = player.press("n") }
+    if player.app.is_turn_of(:you) {
+      player.app.plan = rng.choice(player.app.contest.end.throws(:you)) else panic("no throw")
+      saved.push((thrown, player.app))
+    }
+
+    _ = player.press(if player.app.is_turn_of(:you) { "\r " } else { "  " })
+    thrown += 1
+  }
+
+  finished = copy player.app.contest
+  _ = player.watch()
+  chosen = rng.below(saved.size)
+  (earlier, then) = saved[chosen]
+  count = thrown - earlier
+  expect player.press("b{left.repeat(count - 1)}\r").contains("Take back {count} throw")
+  _ = player.press("y")
+  expect player.app == App { ..then, retry_count: 1 }
+
+  for (_, later) in saved[chosen..] {
+    while not player.watch().contains("enter throw") { _ = player.press("n") }
+    player.app.plan = later.plan
+    expect player.app == App { ..later, retry_count: 1 }
+    _ = player.press("\r ")
+  }
+
+  // The first run may have stopped after the rival opened another end.
+  _ = player.watch()
+  if player.app.contest.end_number() < finished.end_number() { _ = player.press("n") }
+  _ = player.watch()
+  expect player.app.contest == finished
+}
+
+test "at each throw of a lost match, the champion's choice and the question fit on the screen" {
+  set_time_limit(120s)
+  var player = Player.new()
+  while player.finish_end().contains("next end") { _ = player.press("n") }
+  player.app.hint_count = 1000
+  player.app.retry_count = 1000
+  before = copy player.app
+  _ = player.press("b")
+  for _ in player.app.contest.throw_places() {
+    is_yours = player.press("").contains("You rolled") or player.press("").contains("You lobbed")
+    for keys in ["h", "\r", "n"] {
+      screen = player.press(keys)
+      expect screen.contains("The champion would have") == is_yours
+      expect screen.contains("q quit") and not screen.contains("…")
+    }
+
+    _ = player.press(left)
+  }
+
+  _ = player.press("b")
+  expect player.app == before
 }

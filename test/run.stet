@@ -31,6 +31,11 @@ fn main() {
   wait_for(terminal, edit screen, "Boules on Squared Gravel")
   terminal.add("\r4\r".bytes)
   wait_for(terminal, edit screen, "You rolled a 4.")
+  wait_for(terminal, edit screen, "b look back")
+  terminal.add("b\x1b[D\r".bytes)
+  wait_for(terminal, edit screen, "Take back 2 throws, and play on from there?")
+  terminal.add("yh".bytes)
+  wait_for(terminal, edit screen, "Hint: roll the 4.")
   terminal.add("q".bytes)
   wait_for(terminal, edit screen, "Quit this match? It will be lost.")
   terminal.add("y".bytes)

@@ -112,6 +112,13 @@ pub fn App.pick_card(edit self, card: Strength) {
 }
 
 pub fn App.give_hint(edit self) {
+  // A hint is always a throw that the player may make, and it isn't thrown.
+  claim if (old self).is_turn_of(:you) {
+    @contest.end.allows(:you, @plan) and @plan == rival.choose(@contest.end, :you, :champion)
+  }
+
+  claim @contest == old @contest and @stage == old @stage
+
   if not @is_turn_of(:you) { return }
   if @hint is :unasked { @hint_count += 1 }
   @plan = rival.choose(@contest.end, :you, :champion)
@@ -246,12 +253,21 @@ pub fn App.can_look_back(self) -> Bool {
   is_calm and not @contest.throw_places().is_empty()
 }
 
+// All of the state but the look back itself, with the stage that waits behind it.
+pub spec fn App.without_look_back(self) -> App {
+  if @stage is :looking_back(_, waiting) { App { ..self, stage: waiting } } else { self }
+}
+
 pub fn App.open_look_back(edit self) {
+  claim @stage is :looking_back(_, _) and @without_look_back() == old self
+
   look = LookBack.latest(@contest) else panic("there's no throw to look back on")
   @stage = :looking_back(look, replace(edit @stage, :at_rest))
 }
 
 pub fn App.close_look_back(edit self) {
+  claim self == (old self).without_look_back()
+
   :looking_back(_, waiting) = replace(edit @stage, :at_rest) else panic("no look back is open")
   @stage = waiting
 }
@@ -262,6 +278,12 @@ pub fn App.asks_to_take_back(self) -> Bool {
 
 // Takes back the throw that's being looked at and every later one, and sets that throw up again.
 pub fn App.take_back(edit self) {
+  claim old @stage is :looking_back(was, _)
+    and @contest == (old @contest).rewound(was.place)
+    and @plan == (old @contest).end_at(was.place.end).turns[was.place.throws].throw
+  claim @stage is :at_rest and @level == old @level
+  claim @hint_count == old @hint_count and @retry_count == old @retry_count + 1
+
   :looking_back(look, _) = replace(edit @stage, :at_rest) else panic("no look back is open")
 
   // This comes from the match, since the screen may be showing the champion's choice.

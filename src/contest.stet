@@ -78,6 +78,9 @@ pub fn Contest.play(edit self, side: Side, throw: Throw) {
   claim @end.turns == old @end.turns + [Turn { side, throw, before: old @end.pitch }]
   claim @earlier_ends == old @earlier_ends and @ground_number == old @ground_number
 
+  // Rewinding undoes the throw, and every earlier place still rewinds to what it did.
+  claim @keeps_past_of(old self)
+
   @end.play(side, throw)
 }
 
@@ -95,6 +98,8 @@ pub fn Contest.start_next_end(edit self) {
     some(taker) => @end.opener == taker
     none => @end.opener != old @end.opener
   }
+
+  claim @keeps_past_of(old self)
 
   lead = measure.lead(@end.pitch)
   opener = lead?.side else @end.opener.other()
@@ -130,10 +135,21 @@ pub fn Contest.throw_places(self) -> List<Place> {
 pub fn Contest.rewound(self, place: Place) -> Contest {
   require @has_reached(place)
 
+  // Together with `keeps_past_of`, this makes the result the very match that stood there.
+  claim if place.end == @earlier_ends.size and place.throws == @end.turns.size { result == self }
+
   Contest {
     ground_number: @ground_number,
     earlier_ends: @earlier_ends[..place.end],
     end: @end_at(place.end).rewound(place.throws),
+  }
+}
+
+spec fn Contest.keeps_past_of(self, earlier: Contest) -> Bool {
+  every place: Place {
+    if earlier.has_reached(place) {
+      @has_reached(place) and @rewound(place) == earlier.rewound(place)
+    }
   }
 }
 

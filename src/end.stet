@@ -26,6 +26,7 @@ pub type End {
   claim if @turns.first() is some(first) { first.side == @opener }
   // The pitch has the jack, and a ball for each throw.
   claim @pitch.balls.size == @turns.size + 1
+  claim every index, turn in @turns { turn.before.balls.size == index + 1 }
   // The record is true: the end began with only the jack, and each throw left the next one's pitch.
   claim (@turns.first()?.before else @pitch).balls.size == 1
   claim every index, turn in @turns {
@@ -166,6 +167,8 @@ pub fn End.play(edit self, side: Side, throw: Throw) {
 // The end as it stood once this many throws had been made.
 pub fn End.rewound(self, count: Size) -> End {
   proved require count <= @turns.size
+  claim result.opener == @opener and result.turns == @turns[..count]
+  claim result.pitch == @lie_after(count)
 
   End { opener: @opener, pitch: @turns.get(count)?.before else @pitch, turns: @turns[..count] }
 }

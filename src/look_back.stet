@@ -1,6 +1,7 @@
 // Going over the throws of a match. Nothing here changes the match itself.
 import ./contest { Contest, Place }
 import ./end { Turn }
+import ./motion
 import ./rival
 
 pub type LookBack {
@@ -18,6 +19,11 @@ pub fn LookBack.latest(contest: Contest) -> LookBack? {
 }
 
 fn LookBack.at(contest: Contest, place: Place) -> LookBack {
+  // It shows the throw that was made from that place, and the balls where that left them.
+  claim result.turn() == contest.end_at(place.end).turns[place.throws]
+  claim result.shown.end.pitch
+    == motion.outcome(result.turn().before, result.turn().side, result.turn().throw)
+
   LookBack { place, shown: contest.rewound(Place { ..place, throws: place.throws + 1 }) }
 }
 

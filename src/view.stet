@@ -209,6 +209,12 @@ fn handle_keys(edit app: App) {
 
 // The sidebar lists the arrows.
 fn handle_look_back_keys(edit app: App) {
+  proved require app.stage is :looking_back(_, _)
+
+  // These keys change nothing but the look back, or close it.
+  claim app == (old app).without_look_back()
+    or app.without_look_back() == (old app).without_look_back()
+
   if edit app.stage is :looking_back(look, _) {
     if ui.is_pressed(:left) { look.change_throw(app.contest, -1) }
     if ui.is_pressed(:right) { look.change_throw(app.contest, 1) }

@@ -17,6 +17,8 @@ Choose one of three rivals and one of 99 grounds, and press Enter. In each *end*
 | l | Roll or lob |
 | v | Preview the throw as far as its first hit, or its whole outcome |
 | Enter | Throw |
+| h | Get a hint |
+| b | Look back over the match |
 | Space | Skip a pause or a rolling ball |
 | n, r | Start the next end or match, and watch the replay again |
 | ? | Show the rules |
@@ -30,6 +32,23 @@ Choose one of three rivals and one of 99 grounds, and press Enter. In each *end*
 - **A wedge** happens when a ball clips two at once. It stops, each of the two gets half of its force, and an odd 1 is lost.
 - **Nearness** is squared distance. If the nearest balls tie, the next nearest decide. The side lying farther throws next, for as long as it has balls.
 - **Scoring.** Each ball that's nearer than all of the other side's is a point. An end that's won on a tie-break is worth one.
+
+## Learning from a match
+**Hints.** At your turn, h sets up the throw that the champion would choose with your cards, whichever rival you're playing. It doesn't throw, so you can preview it or change it first.
+
+**Looking back.** Once the match has had a throw, b shows the latest one, with its tracks and its commentary, and the scores, cards and distances as they stood just after it. It works at your turn, between ends and once the match is won, even during the replay. The match waits meanwhile.
+
+| Key | What it does in the look back |
+|-|-|
+| Left, Right | Step through both sides' throws, across ends |
+| Up, Down | Go to the first throw of the previous or the next end |
+| h | On a throw of yours, show the champion's choice in its place, or yours again |
+| Enter | On a throw of yours, try it again |
+| Escape, b | Go back to the screen that was there |
+
+**Trying again.** Enter asks whether to take back that throw and every later one, by either side. y takes them back, and n or Escape returns to the look back. It's then your turn, with the throw that you really made set up, and the match plays on as if those throws had never been made. That goes for a match that was won, too.
+
+**Counting help.** Under your distances, the sidebar counts the whole match's hints and retries, each once it's above 0. A turn counts one hint however often you press h, and h in the look back counts nothing. Each taking back counts one retry, begins a new turn and lowers neither count. A new match clears both.
 
 ## What's proved
 **A throw**
@@ -57,14 +76,22 @@ Choose one of three rivals and one of 99 grounds, and press Enter. In each *end*
 - A throw plays the same film as its preview, and watching it leaves the same match as skipping it.
 - The replay is the decisive throw's film, and ends with the balls where that throw left them in the match.
 
+**Hints, looking back and trying again**
+- A hint is the champion's choice and a throw that you may make, and it leaves the match as it is.
+- Rewinding a match to any earlier point gives exactly the match that stood there, whatever has been thrown since.
+- Taking throws back rewinds the match to just before the throw that's being looked at, and sets up the throw that was really made. It counts one retry, and leaves the count of hints as it is.
+- Opening the look back, using its keys and closing it change nothing else in the game. Declining its question is only tested.
+- For a throw that was really made, the look back holds that throw, and the balls where it left them. Which throw each key goes to, and drawing it, are only tested.
+
 ## What's only tested
 The proofs stop at the game's state and its films. These are only tested:
 - **The screen and keys:** drawing the pitch and a film, the sidebar, the commentary, the pacing, and that each key or timer does the right thing, including the choice of a rival and a ground, and that staying after q changes nothing.
+- **Help:** the champion's choice in the look back and whether it's the same as yours, how long a hint shows, the counting of hints, and the number of throws in the question.
 - **A film's details:** a lob's path through the air, the force that's shown, and which balls are said to move or be hit.
 - **The grounds:** where the rough and the jack are put.
 - **The rivals' skill:** that the novice only rolls straight, that the regular misses no points, and that each level beats the one below.
 
-The proofs don't rule out a panic in the interface or in the rival's planning. It's checked as the program runs that the interface starts the next end only once this one is over, finishes only a throw that's under way, and replays only a match that's been won.
+The proofs don't rule out a panic in the interface or in the rival's planning. It's checked as the program runs that the interface starts the next end only once this one is over, finishes only a throw that's under way, replays only a match that's been won, and rewinds only to a point that the match has reached.
 
 ## The code
 | In src/ | What they have |
@@ -74,4 +101,5 @@ The proofs don't rule out a panic in the interface or in the rival's planning. I
 | laws | What a throw has to do, written apart from motion for its claims |
 | end, contest, rival | Turns and cards, the match, and the computer's choice |
 | film, words | A throw as scenes, and their commentary |
+| look_back | Which past throw is on the screen, or the champion's choice in its place |
 | app, view, sidebar, picture, rules, main | The interface |

@@ -1,7 +1,7 @@
 # Notes
 
 ## Open questions
-- Should "The champion would have lobbed an 8." also say what that throw hits, as the commentary of a real throw does? It doesn't today. The ticket's examples name no hit, and with one the line can take 84 columns.
+- Should a change of rival outlast taking back a throw that was made before it? It doesn't today. The ticket says that the chosen rival plays "until I change it again", but by rule 10 the match plays on as if those throws had never been made. So the rival that played that end comes back, and stays until the player changes it again.
 
 ## What must always hold
 1. A collision never creates force.
@@ -16,6 +16,9 @@
 10. After taking throws back, the match plays on exactly as if they had never been made, apart from the counts of help.
 11. Looking back shows just what happened, and by itself changes nothing.
 12. A hint is always a throw that the player may make.
+13. Changing the rival leaves the score, the balls, the next end's layout and who opens it as they were.
+14. A rival that takes over makes just the throw that it would make in that position in any other match.
+15. One rival plays the whole of an end, even if throws in it are taken back.
 
 ## Other rules that a player would notice
 - The pitch is 12 squares by 9, with boards all round, so no ball goes out of play. The jack moves like any other ball.
@@ -42,6 +45,9 @@
 - In the look back, an end that has had no throw yet can't be reached. An arrow that has nowhere to go leaves the champion's choice on the screen.
 - A hint stays on the screen through a look back, and through a key that leaves the throw as it is, such as Up on the top row. Changing the throw and changing it back doesn't bring the hint back.
 - The champion "would have done the same" if it spends the same card, and leaves the jack and each side's balls on the same squares. Which of a side's balls lies where doesn't matter. The tracks that are drawn are still the champion's.
+- "The champion would have lobbed an 8." doesn't say what that throw hits.
 - With the champion's choice on the screen, the scores, cards and distances are those that it would have left.
 - The question about taking throws back takes the place of "End 1, throw 2 of 5.". The key help then lists only the answers and q, and ? does nothing.
 - Taking throws back leaves the choice of preview, by v, as it is.
+- In the look back, the sidebar names the rival that played the end on the screen. A rival that's been chosen for the next end is still chosen when the look back closes.
+- Taking throws back undoes every change of rival since the earliest of them, including a choice for an end that hasn't started.

@@ -25,6 +25,7 @@ pub type Stage =
 pub type Hint = unasked | showing | changed
 
 pub data App {
+  // The rival that the player has chosen, which plays the next end to start.
   level: Level = :regular,
   contest: Contest,
   stage: Stage = :choosing,
@@ -48,7 +49,7 @@ const first_plan = Throw {
   delivery: :roll,
 }
 
-pub fn App.new() -> App { App { contest: Contest.new(1) } }
+pub fn App.new() -> App { App { contest: Contest.new(1, :regular) } }
 
 pub fn App.change_level(edit self, by_steps: Int) {
   @level = Level.all[(Int(@level) + by_steps).floor_mod(Level.all.size)]
@@ -56,10 +57,14 @@ pub fn App.change_level(edit self, by_steps: Int) {
 
 // The grounds go round, from the last to the first.
 pub fn App.change_ground(edit self, by_steps: Int) {
-  @contest = Contest.new((@contest.ground_number - 1 + by_steps).floor_mod(ground.ground_count) + 1)
+  number = (@contest.ground_number - 1 + by_steps).floor_mod(ground.ground_count) + 1
+  @contest = Contest.new(number, @level)
 }
 
-pub fn App.start_match(edit self) { @stage = :at_rest }
+pub fn App.start_match(edit self) {
+  @contest = Contest.new(@contest.ground_number, @level)
+  @stage = :at_rest
+}
 
 // Whether quitting would lose a match. The last throw doesn't count until it has come to rest.
 pub fn App.is_match_under_way(self) -> Bool {
@@ -146,16 +151,16 @@ pub fn App.throw_as_planned(edit self) {
 }
 
 pub fn App.let_rival_throw(edit self) {
-  // The rival plays at the chosen level, and its throw is shown as it's made.
+  // The rival plays at this end's level, and its throw is shown as it's made.
   claim if old @contest.end.thrower() == :rival {
     @stage is :throwing(playback, next)
       and next.end.turns.last() is some(turn)
-      and turn.throw == rival.choose(old @contest.end, :rival, old @level)
+      and turn.throw == rival.choose(old @contest.end, :rival, (old @contest).level())
       and playback.scenes == film.scenes(turn)
   }
 
   if @contest.end.thrower() == :rival {
-    @begin_throw(:rival, rival.choose(@contest.end, :rival, @level))
+    @begin_throw(:rival, rival.choose(@contest.end, :rival, @contest.level()))
   }
 }
 
@@ -234,7 +239,7 @@ pub fn App.playback(self) -> read Playback? {
 }
 
 pub fn App.start_next_end(edit self) {
-  @contest.start_next_end()
+  @contest.start_next_end(@level)
   @plan = first_plan
 }
 

@@ -3,6 +3,7 @@ import ./end { End, Turn }
 import ./ground { Ground, GroundNumber }
 import ./measure { Lead, points_for }
 import ./pitch { Pitch, Side }
+import ./rival { Level }
 import ./throw { Throw }
 
 pub const points_to_win = 7
@@ -11,7 +12,10 @@ pub type Contest {
   pub readonly ground_number: GroundNumber,
   pub readonly earlier_ends: List<End>,
   pub readonly end: End,
+  // The rival of each end so far, including this one.
+  pub readonly levels: List<Level>,
 }
+  claim @levels.size == @earlier_ends.size + 1
   // No end is started once a side has won.
   claim banked(@earlier_ends, :you) < 7 and banked(@earlier_ends, :rival) < 7
 
@@ -27,19 +31,23 @@ spec fn worth(lead: Lead?, side: Side) -> Int {
   }
 }
 
-pub fn Contest.new(ground_number: GroundNumber) -> Contest {
+pub fn Contest.new(ground_number: GroundNumber, level: Level) -> Contest {
   claim result.ground_number == ground_number and result.earlier_ends.is_empty()
   claim result.end == End.new(Ground.new(ground_number, 1), :you)
+  claim result.level() == level
 
-  Contest.on(ground_number, Ground.new(ground_number, 1))
+  Contest.on(ground_number, Ground.new(ground_number, 1), level)
 }
 
 // A match whose first end is played on this ground.
-pub fn Contest.on(ground_number: GroundNumber, first: Ground) -> Contest {
-  Contest { ground_number, earlier_ends: [], end: End.new(first, :you) }
+pub fn Contest.on(ground_number: GroundNumber, first: Ground, level: Level) -> Contest {
+  Contest { ground_number, earlier_ends: [], end: End.new(first, :you), levels: [level] }
 }
 
 pub fn Contest.end_number(self) -> Int { @earlier_ends.size + 1 }
+
+// The rival that plays this end, or that played it if it's over.
+pub fn Contest.level(self) -> Level { @levels[@earlier_ends.size] }
 
 pub fn Contest.is_end_over(self) -> Bool { @end.thrower() is none }
 
@@ -77,6 +85,7 @@ pub fn Contest.play(edit self, side: Side, throw: Throw) {
   proved require @end.allows(side, throw)
   claim @end.turns == old @end.turns + [Turn { side, throw, before: old @end.pitch }]
   claim @earlier_ends == old @earlier_ends and @ground_number == old @ground_number
+  claim @levels == old @levels
 
   // Rewinding undoes the throw, and every earlier place still rewinds to what it did.
   claim @keeps_past_of(old self)
@@ -85,7 +94,7 @@ pub fn Contest.play(edit self, side: Side, throw: Throw) {
 }
 
 // Whoever took an end opens the next. After a level one, the other side opens.
-pub fn Contest.start_next_end(edit self) {
+pub fn Contest.start_next_end(edit self, level: Level) {
   require @is_end_over() and @winner() is none
 
   // No point is lost or counted twice.
@@ -99,12 +108,14 @@ pub fn Contest.start_next_end(edit self) {
     none => @end.opener != old @end.opener
   }
 
+  claim @levels == old @levels + [level]
   claim @keeps_past_of(old self)
 
   lead = measure.lead(@end.pitch)
   opener = lead?.side else @end.opener.other()
   next = End.new(Ground.new(@ground_number, @end_number() + 1), opener)
   @earlier_ends.push(replace(edit @end, next))
+  @levels.push(level)
 }
 
 // A point in a match: an end, counted from 0, and how many throws it had had. A throw is known by
@@ -142,6 +153,7 @@ pub fn Contest.rewound(self, place: Place) -> Contest {
     ground_number: @ground_number,
     earlier_ends: @earlier_ends[..place.end],
     end: @end_at(place.end).rewound(place.throws),
+    levels: @levels[..place.end + 1],
   }
 }
 

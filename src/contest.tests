@@ -5,7 +5,7 @@ import ./sketch { at, straight }
 // A match on smooth gravel in which you have these points already, and open the end.
 fn contest_at(points: Int) -> Contest {
   end = End.new(Ground.smooth(at(7, 4)), :you)
-  Contest { ground_number: 1, earlier_ends: [end_worth(points)], end }
+  Contest { ground_number: 1, earlier_ends: [end_worth(points)], end, levels: [:regular, :regular] }
 }
 
 // A finished end in which this many of your balls lie near the jack, and the rest by the boards.
@@ -40,7 +40,7 @@ test "an end counts once it's over, and its winner opens the next on new gravel"
   expect contest.score(:you) == 2 and contest.score(:rival) == 1
   expect contest.winner() is none and contest.decisive_turn() is none
 
-  contest.start_next_end()
+  contest.start_next_end(:regular)
   expect contest.score(:you) == 2 and contest.score(:rival) == 1
   expect contest.end == End.new(Ground.new(1, 3), :rival)
 }
@@ -49,17 +49,25 @@ test "a level end scores nothing, and the other side opens the next" {
   var contest = contest_at(2)
   throw_away_the_rest(edit contest)
   expect contest.score(:you) == 2 and contest.score(:rival) == 0
-  contest.start_next_end()
+  contest.start_next_end(:regular)
   expect contest.end.opener == :rival
 }
 
+test "each end keeps the rival that it was started with" {
+  var contest = contest_at(2)
+  throw_away_the_rest(edit contest)
+  contest.start_next_end(:champion)
+  expect contest.level() == :champion
+  expect contest.rewound(Place { end: 1, throws: 12 }).level() == :regular
+}
+
 test "every end is laid out for the ground that was chosen" (number: GroundNumber) {
-  var contest = Contest.new(number)
+  var contest = Contest.new(number, :regular)
   for end_number in 1..=4 {
     expect contest.end.pitch == Pitch.new(Ground.new(number, end_number))
     throw_away_the_rest(edit contest)
     if contest.winner() is not none { break }
-    contest.start_next_end()
+    contest.start_next_end(:regular)
   }
 }
 
@@ -83,14 +91,14 @@ test "if one point isn't enough, the decisive throw is the one that adds the sec
 }
 
 test "a match of any throws has one winner, and a throw that decided it" (seed: u32) {
-  var contest = Contest.new(1), rng = random.new(seed)
+  var contest = Contest.new(1, :regular), rng = random.new(seed)
   loop {
     while contest.end.thrower() is some(side) {
       contest.play(side, rng.choice(contest.end.throws(side)) else panic("there's no throw"))
     }
 
     if contest.winner() is not none { break }
-    contest.start_next_end()
+    contest.start_next_end(:regular)
   }
 
   winner = contest.winner() else panic("there's no winner")
@@ -100,12 +108,14 @@ test "a match of any throws has one winner, and a throw that decided it" (seed: 
 }
 
 test "a match can be rewound to just how it stood at any point" (seed: u32) {
-  var contest = Contest.new(1), rng = random.new(seed), snapshots: List<Contest> = [contest]
+  var contest = Contest.new(1, :regular)
+  var rng = random.new(seed)
+  var snapshots: List<Contest> = [contest]
   while contest.winner() is none {
     if contest.end.thrower() is some(side) {
       contest.play(side, rng.choice(contest.end.throws(side)) else panic("there's no throw"))
     } else {
-      contest.start_next_end()
+      contest.start_next_end(Level.all[rng.below(Level.all.size)])
     }
 
     snapshots.push(contest)

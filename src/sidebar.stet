@@ -17,7 +17,7 @@ pub fn show(app: App) {
   ui.column(width: :fill, gap: 1, padding: (0, 1), () => {
     if app.stage is :choosing { return show_menu(app) }
     show_side(app, :you, "You")
-    show_side(app, :rival, "Rival: {app.level.title}")
+    show_side(app, :rival, "Rival: {app.contest_shown().level().title}")
     if app.is_turn_of(:you) { show_choices(app) }
     if app.stage is :looking_back(look, _) and not look.asks_to_take_back { show_look_back_keys() }
   })

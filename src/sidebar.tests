@@ -14,7 +14,7 @@ fn lines_of(app: App) -> List<Text> {
 
 // The jack is at (7, 4). You've thrown a ball to (9, 2), and the rival to (4, 1) and then (6, 4).
 fn app_in_play() -> App {
-  var contest = Contest.on(1, Ground.smooth(at(7, 4)))
+  var contest = Contest.on(1, Ground.smooth(at(7, 4)), :champion)
   contest.play(:you, straight(2, 9))
   contest.play(:rival, straight(1, 4))
   contest.play(:rival, straight(4, 6))

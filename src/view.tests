@@ -21,7 +21,7 @@ type Player { app: App, session: ui.Session }
 // A player at the start of a match against the novice.
 fn Player.new() -> Player {
   Player {
-    app: App { level: :novice, contest: Contest.new(1), stage: :at_rest },
+    app: App { level: :novice, contest: Contest.new(1, :novice), stage: :at_rest },
     session: ui.Session.new((80, 24)),
   }
 }
@@ -148,7 +148,7 @@ test "n starts the next end once the last ball is at rest" {
 // A player whose end is on smooth gravel, with the jack here.
 fn Player.with_jack(column: Int, row: Int) -> Player {
   var player = Player.new()
-  player.app.contest = Contest.on(1, Ground.smooth(at(column, row)))
+  player.app.contest = Contest.on(1, Ground.smooth(at(column, row)), :novice)
   player
 }
 
@@ -309,7 +309,7 @@ fn Player.after_win() -> Player {
   var player = Player.new()
   edit contest = player.app.contest
   while contest.winner() is none {
-    if contest.is_end_over() { contest.start_next_end() }
+    if contest.is_end_over() { contest.start_next_end(:novice) }
     while contest.end.thrower() is some(side) {
       contest.play(
         side,

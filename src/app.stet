@@ -81,6 +81,11 @@ pub fn App.is_turn_of(self, side: Side) -> Bool {
   @stage is :at_rest and @contest.end.thrower() == side
 }
 
+// Whether the game is waiting for the player to start the next end.
+pub fn App.is_between_ends(self) -> Bool {
+  @stage is :at_rest and @contest.is_end_over() and @contest.winner() is none
+}
+
 // A hint stays on the screen until the throw really changes.
 fn App.change_plan(edit self, plan: Throw) {
   if @hint is :showing and plan != @plan { @hint = :changed }
@@ -246,6 +251,11 @@ pub fn App.start_next_end(edit self) {
 // The match whose end, scores and cards are on the screen.
 pub fn App.contest_shown(self) -> read Contest {
   if @stage is :looking_back(look, _) { look.shown } else { @contest }
+}
+
+// The rival that's been chosen for the next end, or else the one whose end is on the screen.
+pub fn App.level_shown(self) -> Level {
+  if @is_between_ends() { @level } else { @contest_shown().level() }
 }
 
 pub fn App.can_look_back(self) -> Bool {

@@ -17,8 +17,9 @@ pub fn show(app: App) {
   ui.column(width: :fill, gap: 1, padding: (0, 1), () => {
     if app.stage is :choosing { return show_menu(app) }
     show_side(app, :you, "You")
-    show_side(app, :rival, "Rival: {app.contest_shown().level().title}")
+    show_side(app, :rival, "Rival: {app.level_shown().title}")
     if app.is_turn_of(:you) { show_choices(app) }
+    if app.is_between_ends() { show_next_end_keys() }
     if app.stage is :looking_back(look, _) and not look.asks_to_take_back { show_look_back_keys() }
   })
 }
@@ -89,6 +90,13 @@ fn show_choices(app: App) {
     show_field("v", [
       Run { text: if app.shows_outcome { "whole outcome" } else { "to first hit" } },
     ])
+  })
+}
+
+fn show_next_end_keys() {
+  ui.column(() => {
+    ui.label("Next end", style: Style { bold: true })
+    show_field("↑ ↓", [Run { text: "change the rival" }])
   })
 }
 

@@ -64,6 +64,9 @@ test "each side has its own score, and its nearest four distances" {
     "score     1",
     "cards     · · · · · ·",
     "distance² 1 16 17 18",
+    "",
+    "Next end",
+    "↑ ↓       change the rival",
   ]
 }
 

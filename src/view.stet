@@ -246,8 +246,12 @@ fn handle_resting_keys(edit app: App) {
     none if app.contest.winner() is not none => if is_due("result", pause_before_replay, "replay") {
       app.start_replay()
     }
-    // This isn't Space, or a late attempt to skip the last throw would sweep its result away.
-    none => if ui.is_pressed(:char('n'), help: "next end") { app.start_next_end() }
+    none => {
+      handle_level_keys(edit app)
+
+      // This isn't Space, or a late attempt to skip the last throw would sweep its result away.
+      if ui.is_pressed(:char('n'), help: "next end") { app.start_next_end() }
+    }
   }
 }
 
@@ -256,9 +260,14 @@ fn is_due(timer: Str, delay: Duration, help: Str) -> Bool {
   ui.after(timer, delay) or ui.is_pressed(:char(' '), help: help)
 }
 
-fn handle_choosing_keys(edit app: App) {
+// The sidebar lists these keys, in the menu and between ends.
+fn handle_level_keys(edit app: App) {
   if ui.is_pressed(:up) { app.change_level(-1) }
   if ui.is_pressed(:down) { app.change_level(1) }
+}
+
+fn handle_choosing_keys(edit app: App) {
+  handle_level_keys(edit app)
   if ui.is_pressed(:left) { app.change_ground(-1) }
   if ui.is_pressed(:right) { app.change_ground(1) }
   if ui.is_pressed(:enter, help: "play") { app.start_match() }

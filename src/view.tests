@@ -947,3 +947,119 @@ test "at each throw of a lost match, the champion's choice and the question fit 
   _ = player.press("b")
   expect player.app == before
 }
+
+// A player who has just taken the first end from the regular, by following every hint.
+fn Player.after_hinted_end() -> Player {
+  var player = Player.at_menu()
+  _ = player.press("\r")
+  screen = player.follow_hints()
+  expect screen.contains("You take the end.") and fields(screen, "score") == ["2", "0"]
+  player
+}
+
+// The rival that the sidebar names.
+fn rival_on(screen: Str) -> Text { fields(screen, "○ Rival:").join(" and ") }
+
+fn lists_rival_keys(screen: Str) -> Bool { fields(screen, "↑ ↓").has("change the rival") }
+
+test "between ends, Up and Down go round the rivals, and change nothing else" {
+  set_time_limit(120s)
+  var player = Player.after_hinted_end()
+  noted = player.press("")
+  expect rival_on(noted) == "Regular" and lists_rival_keys(noted) and not noted.contains("…")
+  expect fields(noted, "hints") == ["6"] and fields(noted, "retries").is_empty()
+  expect player.press(left) == noted and player.press(right) == noted
+  expect player.press(up) == noted.replace("Rival: Regular", "Rival: Novice")
+  expect player.press(up) == noted.replace("Rival: Regular", "Rival: Champion")
+  expect player.press(down + down) == noted
+
+  screen = player.press("nh\r   ")
+  expect screen.contains("The rival rolled an 8")
+  expect seen_on(screen)[3][7] == 'R' and seen_on(screen)[0][6] == 'Y'
+}
+
+test "the novice takes over the score, and plays every later end" {
+  set_time_limit(120s)
+  var player = Player.after_hinted_end()
+  opening = player.press("{up}n")
+  expect opening.contains("· end 2 ·") and fields(opening, "score") == ["2", "0"]
+  expect seen_on(opening)[4][7] == 'o' and footer(opening)[0] == "You open this end."
+  expect seen_on(player.press("h\r "))[2][6] == 'Y'
+  reply = player.press("  ")
+  expect reply.contains("The rival rolled a 6") and seen_on(reply)[4][6] == 'R'
+
+  expect fields(player.follow_hints(), "score") == ["4", "0"]
+  _ = player.press("n")
+  screen = player.follow_hints()
+  expect fields(screen, "score") == ["6", "0"] and rival_on(screen) == "Novice"
+}
+
+test "the champion takes over, and answers in its own way" {
+  set_time_limit(120s)
+  var player = Player.after_hinted_end()
+  expect rival_on(player.press("{down}nh\r")) == "Champion"
+  reply = player.press("   ")
+  expect reply.contains("The rival rolled a 5")
+  expect seen_on(reply)[3][6] == 'R' and seen_on(reply)[2][6] == 'Y'
+}
+
+// Plays the end out with Up and Enter, and returns the screen as the last ball comes to rest.
+fn Player.drift_up(edit self) -> Text {
+  while @app.contest.end.thrower() is some(side) {
+    _ = @press(if side is :you { "{up}\r " } else { "  " })
+  }
+
+  @press("")
+}
+
+// A player who has just lost the first end to the regular, by 6 to 0.
+fn Player.after_lost_end() -> Player {
+  var player = Player.at_menu()
+  _ = player.press("\r")
+  screen = player.drift_up()
+  expect screen.contains("The rival takes the end.") and fields(screen, "score") == ["0", "6"]
+  player
+}
+
+test "a rival that takes over opens the end if the rival was due to" {
+  set_time_limit(120s)
+  var player = Player.after_lost_end()
+  (keys, card, row) = each((down, 5, 2), ("", 6, 4))
+  expect player.press("{keys}n").contains("The rival opens this end.")
+  screen = player.press("  ")
+  expect screen.contains("The rival rolled a {card}") and seen_on(screen)[row][6] == 'R'
+}
+
+test "the rival can't be changed once the match is won, and the next menu starts on it" {
+  set_time_limit(120s)
+  var player = Player.after_lost_end()
+  _ = player.press("{down}n")
+  expect player.drift_up().contains("The rival wins the match, 12 to 0!")
+  for keys in ["", " "] {
+    screen = player.press(keys)
+    expect player.press(up) == screen and not lists_rival_keys(screen)
+  }
+
+  expect player.press("").contains("Replay of the decisive throw")
+  menu = player.press("n")
+  expect menu.contains("▸ Champion") and menu.contains("Ground 2")
+}
+
+test "the rival can't be changed during an end" {
+  var player = Player.at_menu()
+  for keys in ["\r", up, "\r", up, " ", up] {
+    screen = player.press(keys)
+    expect rival_on(screen) == "Regular" and not lists_rival_keys(screen)
+  }
+
+  expect player.press("").contains("The rival is thinking…") and player.app.plan.start == at(0, 3)
+  expect rival_on(player.finish_end()) == "Regular"
+}
+
+test "the rival can't be changed behind the rules or the question about quitting" {
+  set_time_limit(120s)
+  var player = Player.after_hinted_end()
+  noted = player.press("")
+  _ = player.press("?{up}{escape}")
+  expect player.press("q{up}n") == noted and rival_on(noted) == "Regular"
+}

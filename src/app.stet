@@ -296,14 +296,20 @@ pub fn App.take_back(edit self) {
   claim old @stage is :looking_back(was, _)
     and @contest == (old @contest).rewound(was.place)
     and @plan == (old @contest).end_at(was.place.end).turns[was.place.throws].throw
-  claim @stage is :at_rest and @level == old @level
+  claim @stage is :at_rest
   claim @hint_count == old @hint_count and @retry_count == old @retry_count + 1
+
+  // The rival that played that end comes back, and no later choice is left over.
+  claim old @stage is :looking_back(was, _)
+    and @contest.level() == (old @contest).levels[was.place.end]
+    and @level == @contest.level()
 
   :looking_back(look, _) = replace(edit @stage, :at_rest) else panic("no look back is open")
 
   // This comes from the match, since the screen may be showing the champion's choice.
   @plan = @contest.end_at(look.place.end).turns[look.place.throws].throw
   @contest = @contest.rewound(look.place)
+  @level = @contest.level()
   @is_replay_over = false
   @hint = :unasked
   @retry_count += 1

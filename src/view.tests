@@ -883,6 +883,12 @@ test "taking back the last throw puts a won match under way again" {
   expect player.press("b") == fresh
 }
 
+fn Player.start_end_against(edit self, level: Level) {
+  expect @app.is_between_ends()
+  while @app.level != level { _ = @press(down) }
+  _ = @press("n")
+}
+
 // The model is a copy of the whole program's state, made just before each throw of the player's.
 test "taking back restores all but the counts, and the same throws then give the same match" (
   seed: u32,
@@ -892,7 +898,7 @@ test "taking back restores all but the counts, and the same throws then give the
   var thrown = 0
   stop = rng.between(2, 40)
   while player.app.is_match_under_way() and (thrown < stop or player.app.is_turn_of(:rival)) {
-    if player.app.contest.is_end_over() { _ = player.press("n") }
+    if player.app.contest.is_end_over() { _ = player.press("{up.repeat(rng.below(3))}n") }
     if player.app.is_turn_of(:you) {
       player.app.plan = rng.choice(player.app.contest.end.throws(:you)) else panic("no throw")
       saved.push((thrown, player.app))
@@ -912,7 +918,7 @@ test "taking back restores all but the counts, and the same throws then give the
   expect player.app == App { ..then, retry_count: 1 }
 
   for (_, later) in saved[chosen..] {
-    while not player.watch().contains("enter throw") { _ = player.press("n") }
+    while not player.watch().contains("enter throw") { player.start_end_against(later.level) }
     player.app.plan = later.plan
     expect player.app == App { ..later, retry_count: 1 }
     _ = player.press("\r ")
@@ -920,7 +926,10 @@ test "taking back restores all but the counts, and the same throws then give the
 
   // The first run may have stopped after the rival opened another end.
   _ = player.watch()
-  if player.app.contest.end_number() < finished.end_number() { _ = player.press("n") }
+  if player.app.contest.end_number() < finished.end_number() {
+    player.start_end_against(finished.level())
+  }
+
   _ = player.watch()
   expect player.app.contest == finished
 }
@@ -1062,4 +1071,43 @@ test "the rival can't be changed behind the rules or the question about quitting
   noted = player.press("")
   _ = player.press("?{up}{escape}")
   expect player.press("q{up}n") == noted and rival_on(noted) == "Regular"
+}
+
+test "the look back names the rival that played each end, and keeps the choice for the next" {
+  var player = Player.after_lost_end()
+  waiting = player.press(up)
+  looking = player.press("b")
+  expect rival_on(looking) == "Regular" and not lists_rival_keys(looking)
+  expect player.press(up + down) == looking
+  expect player.press("b") == waiting and rival_on(waiting) == "Novice"
+
+  _ = player.press("n")
+  _ = player.watch()
+  expect rival_on(player.press("b")) == "Novice" and rival_on(player.press(up)) == "Regular"
+  expect rival_on(player.press(down)) == "Novice" and rival_on(player.press("{up}b")) == "Novice"
+}
+
+test "taking back a throw from before a change of rival undoes the change" {
+  var player = Player.after_lost_end()
+  finished = player.press("")
+  end = copy player.app.contest.end
+  _ = player.press(up + each("", "n"))
+  expect rival_on(player.watch()) == "Novice"
+
+  expect rival_on(player.press("b{left.repeat(12)}\ry")) == "Regular"
+  _ = player.press(down)
+  screen = player.drift_up()
+  expect player.app.contest.end == end and facts(screen) == facts(finished)
+  expect rival_on(screen) == "Regular" and rival_on(player.press("n")) == "Regular"
+}
+
+test "taking back a throw from after a change of rival keeps the change" {
+  var player = Player.after_lost_end()
+  _ = player.press("{up}n")
+  _ = player.watch()
+  _ = player.press("\r")
+  _ = player.watch()
+  screen = player.press("b{up}{down}{right}\ry")
+  expect screen.contains("· end 2 ·") and fields(screen, "retries") == ["1"]
+  expect rival_on(screen) == "Novice" and player.app.level == :novice
 }

@@ -62,6 +62,8 @@ pub fn App.change_ground(edit self, by_steps: Int) {
 }
 
 pub fn App.start_match(edit self) {
+  claim @contest.level() == old @level and @contest.ground_number == old @contest.ground_number
+
   @contest = Contest.new(@contest.ground_number, @level)
   @stage = :at_rest
 }
@@ -73,6 +75,8 @@ pub fn App.is_match_under_way(self) -> Bool {
 
 // The next ground is offered, since the same one could be won by repeating the same keys.
 pub fn App.choose_again(edit self) {
+  claim @level == old @level
+
   self = App { level: @level, contest: @contest, shows_outcome: @shows_outcome }
   @change_ground(1)
 }
@@ -162,6 +166,7 @@ pub fn App.let_rival_throw(edit self) {
       and next.end.turns.last() is some(turn)
       and turn.throw == rival.choose(old @contest.end, :rival, (old @contest).level())
       and playback.scenes == film.scenes(turn)
+      and next.levels == old @contest.levels
   }
 
   if @contest.end.thrower() == :rival {
@@ -244,6 +249,10 @@ pub fn App.playback(self) -> read Playback? {
 }
 
 pub fn App.start_next_end(edit self) {
+  // The chosen rival plays the new end and stays chosen, and the earlier ends keep theirs.
+  claim @contest.level() == old @level and @level == old @level
+  claim @contest.levels == old @contest.levels + [@level]
+
   @contest.start_next_end(@level)
   @plan = first_plan
 }

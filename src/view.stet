@@ -185,6 +185,13 @@ fn live_caption(playback: Playback) -> Text {
 }
 
 fn handle_keys(edit app: App) {
+  // Apart from taking throws back, the choice of rival never changes in an end or a won match.
+  claim if app.level != old app.level and not (old app).asks_to_take_back() {
+    old app.stage is :choosing
+      or (old app.contest.end.thrower() is none
+        and Side.all.all(side => (old app.contest).score(side) < 7))
+  }
+
   match app.stage {
     :choosing => handle_choosing_keys(edit app)
     :throwing(playback, _) => {
@@ -262,6 +269,9 @@ fn is_due(timer: Str, delay: Duration, help: Str) -> Bool {
 
 // The sidebar lists these keys, in the menu and between ends.
 fn handle_level_keys(edit app: App) {
+  // They change nothing but the choice of rival.
+  claim app == App { ..old app, level: app.level }
+
   if ui.is_pressed(:up) { app.change_level(-1) }
   if ui.is_pressed(:down) { app.change_level(1) }
 }

@@ -20,6 +20,7 @@ Choose one of three rivals and one of 99 grounds, and press Enter. In each *end*
 | h | Get a hint |
 | b | Look back over the match |
 | Space | Skip a pause or a rolling ball |
+| Up, Down | Between ends, change the rival |
 | n, r | Start the next end or match, and watch the replay again |
 | ? | Show the rules |
 | q | Quit. During a match it asks first: y quits, and n or Escape goes back |
@@ -33,10 +34,15 @@ Choose one of three rivals and one of 99 grounds, and press Enter. In each *end*
 - **Nearness** is squared distance. If the nearest balls tie, the next nearest decide. The side lying farther throws next, for as long as it has balls.
 - **Scoring.** Each ball that's nearer than all of the other side's is a point. An end that's won on a tie-break is worth one.
 
+## Changing the rival
+While the game waits for n to start the next end, Up and Down go round the novice, the regular and the champion, and the sidebar names your choice at once. That rival plays from the next end on, until you change it again. It takes over the score as it stands, and opens the end if the rival was due to.
+
+You may change as often as you like, and it counts as neither a hint nor a retry. The rival can't be changed during an end or once the match is won, and the ground stays the same for the whole match. The menu for a new match starts on the rival that the last one finished with.
+
 ## Learning from a match
 **Hints.** At your turn, h sets up the throw that the champion would choose with your cards, whichever rival you're playing. It doesn't throw, so you can preview it or change it first.
 
-**Looking back.** Once the match has had a throw, b shows the latest one, with its tracks and its commentary, and the scores, cards and distances as they stood just after it. It works at your turn, between ends and once the match is won, even during the replay. The match waits meanwhile.
+**Looking back.** Once the match has had a throw, b shows the latest one, with its tracks and its commentary, and the scores, cards and distances as they stood just after it. The sidebar names the rival that played that end. It works at your turn, between ends and once the match is won, even during the replay. The match waits meanwhile.
 
 | Key | What it does in the look back |
 |-|-|
@@ -46,7 +52,7 @@ Choose one of three rivals and one of 99 grounds, and press Enter. In each *end*
 | Enter | On a throw of yours, try it again |
 | Escape, b | Go back to the screen that was there |
 
-**Trying again.** Enter asks whether to take back that throw and every later one, by either side. y takes them back, and n or Escape returns to the look back. It's then your turn, with the throw that you really made set up, and the match plays on as if those throws had never been made. That goes for a match that was won, too.
+**Trying again.** Enter asks whether to take back that throw and every later one, by either side. y takes them back, and n or Escape returns to the look back. It's then your turn, with the throw that you really made set up, and the match plays on as if those throws had never been made. That goes for a match that was won, too. If you've changed the rival since, the one that played that end comes back.
 
 **Counting help.** Under your distances, the sidebar counts the whole match's hints and retries, each once it's above 0. A turn counts one hint however often you press h, and h in the look back counts nothing. Each taking back counts one retry, begins a new turn and lowers neither count. A new match clears both.
 
@@ -70,6 +76,12 @@ Choose one of three rivals and one of 99 grounds, and press Enter. In each *end*
 - A match that's won has a decisive throw. The winner lacked the points on the ground before it, and had them after it and after every later throw.
 - The handler for q never quits a match that has started and that neither side has won. That it asks instead, and that no other key quits, is only tested.
 
+**Changing the rival**
+- The keys that choose a rival change nothing but that choice. The next end's layout and opener, and the score, follow the rules above whichever rival is chosen.
+- Starting a match or an end gives it the chosen rival, and leaves the earlier ends with theirs.
+- The rival's throw is worked out from just the end as it stands and that end's rival, so one that takes over throws as it would in any other match.
+- Apart from taking throws back, the handler for the match's keys and timers never changes the choice of rival during an end, or once a side has won.
+
 **Previews and replays**
 - A throw's film has the balls as they lie after each step on the ground, in order, and ends where the throw really leaves them.
 - A wedge's scene accounts for all of its force, as two equal shares and at most 1 that's lost. Putting that into a caption is only tested.
@@ -79,13 +91,13 @@ Choose one of three rivals and one of 99 grounds, and press Enter. In each *end*
 **Hints, looking back and trying again**
 - A hint is the champion's choice and a throw that you may make, and it leaves the match as it is.
 - Rewinding a match to any earlier point gives exactly the match that stood there, whatever has been thrown since.
-- Taking throws back rewinds the match to just before the throw that's being looked at, and sets up the throw that was really made. It counts one retry, and leaves the count of hints as it is.
+- Taking throws back rewinds the match to just before the throw that's being looked at, and sets up the throw that was really made. It brings back the rival that played that end, counts one retry, and leaves the count of hints as it is.
 - Opening the look back, using its keys and closing it change nothing else in the game. Declining its question is only tested.
 - For a throw that was really made, the look back holds that throw, and the balls where it left them. Which throw each key goes to, and drawing it, are only tested.
 
 ## What's only tested
 The proofs stop at the game's state and its films. These are only tested:
-- **The screen and keys:** drawing the pitch and a film, the sidebar, the commentary, the pacing, and that each key or timer does the right thing, including the choice of a rival and a ground, and that staying after q changes nothing.
+- **The screen and keys:** drawing the pitch and a film, the sidebar, the commentary, the pacing, and that each key or timer does the right thing, including which rival or ground an arrow chooses, which rival the sidebar names, and that staying after q changes nothing.
 - **Help:** the champion's choice in the look back and whether it's the same as yours, how long a hint shows, the counting of hints, and the number of throws in the question.
 - **A film's details:** a lob's path through the air, the force that's shown, and which balls are said to move or be hit.
 - **The grounds:** where the rough and the jack are put.

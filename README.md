@@ -57,8 +57,10 @@ You may change as often as you like, and it counts as neither a hint nor a retry
 **Counting help.** Under your distances, the sidebar counts the whole match's hints and retries, each once it's above 0. A turn counts one hint however often you press h, and h in the look back counts nothing. Each taking back counts one retry, begins a new turn and lowers neither count. A new match clears both.
 
 ## What's proved
+The proofs cover what the game works out. Showing it on the screen is only tested, and so is which key does what, apart from the few rules about keys below.
+
 **A throw**
-- It starts with no more force than its card, and the total never grows. All the balls together end up no more squares from where they began than the card.
+- It starts with no more force than its card, and the total never grows. The distances that it shifts the balls add up to no more than the card, with a diagonal step counted as one square.
 - A lob lands on the farthest free square that leaves it 2 or more, and keeps the rest of its card.
 - A ball hits whatever is in its way, and pays 1 for a smooth square, 2 for a rough one and 1 for a rebound. No other ball moves meanwhile.
 - A head-on hit passes all of the force to the ball that's in the way. A glancing hit or a wedge gives the shares, the headings and the order that NOTES.md describes.
@@ -71,39 +73,41 @@ You may change as often as you like, and it counts as neither a hint nor a retry
 - There's always a free starting square, and the rival never runs out of throws to choose from while it has a card.
 
 **A match**
-- A side's score is the sum of the finished ends that it took. It wins just when that reaches 7, and no end is started after that.
-- Each end is laid out from the match's ground number and its own. Whoever took an end opens the next, and a level one passes the opening to the side that didn't open it.
-- A match that's won has a decisive throw. The winner lacked the points on the ground before it, and had them after it and after every later throw.
-- The handler for q never quits a match that has started and that neither side has won. That it asks instead, and that no other key quits, is only tested.
+- A side's score is the sum of the finished ends that it took. It wins exactly when that reaches 7.
+- Each end is laid out from the match's ground number and its own. Whoever took an end opens the next, and after a level end the opening changes sides.
+- A match that's won has a decisive throw. Before that throw, the winner didn't hold enough points to reach 7. After it, and after every later throw, it did.
+- Pressing q never by itself quits a match that has started and that neither side has won. That it asks instead, and that no other key quits, is only tested.
 
 **Changing the rival**
-- The keys that choose a rival change nothing but that choice. The next end's layout and opener, and the score, follow the rules above whichever rival is chosen.
+- Choosing a rival with Up and Down changes nothing but that choice. The next end's layout and opener, and the score, follow the rules above whichever rival is chosen.
 - Starting a match or an end gives it the chosen rival, and leaves the earlier ends with theirs.
 - The rival's throw is worked out from just the end as it stands and that end's rival, so one that takes over throws as it would in any other match.
-- Apart from taking throws back, the handler for the match's keys and timers never changes the choice of rival during an end, or once a side has won.
+- The keys and timers that play the match never change the choice of rival during an end, or once a side has won. That doesn't cover your answer to the question about taking throws back.
 
 **Previews and replays**
-- A throw's film has the balls as they lie after each step on the ground, in order, and ends where the throw really leaves them.
-- A wedge's scene accounts for all of its force, as two equal shares and at most 1 that's lost. Putting that into a caption is only tested.
+- A preview, a throw and a replay are each drawn from a *film*, which is the throw worked out step by step. A film has every step on the ground, in order, and ends where the throw really leaves the balls.
+- A wedge's step accounts for all of its force, as two equal shares and at most 1 that's lost. Putting that into a caption is only tested.
 - A throw plays the same film as its preview, and watching it leaves the same match as skipping it.
-- The replay is the decisive throw's film, and ends with the balls where that throw left them in the match.
+- The replay starts the decisive throw's film from its beginning, and that film ends with the balls where the throw left them in the match. Playing it through is only tested.
 
 **Hints, looking back and trying again**
 - A hint is the champion's choice and a throw that you may make, and it leaves the match as it is.
 - Rewinding a match to any earlier point gives exactly the match that stood there, whatever has been thrown since.
-- Taking throws back rewinds the match to just before the throw that's being looked at, and sets up the throw that was really made. It brings back the rival that played that end, counts one retry, and leaves the count of hints as it is.
-- Opening the look back, using its keys and closing it change nothing else in the game. Declining its question is only tested.
-- For a throw that was really made, the look back holds that throw, and the balls where it left them. Which throw each key goes to, and drawing it, are only tested.
+- Taking throws back rewinds the match to just before one of its throws, and sets that throw up as it was really made. It brings back the rival that played that end, counts one retry, and leaves the count of hints as it is. That this is the throw you were looking at is only tested.
+- Opening the look back, using its keys and closing it change nothing else in the game. That declining to take throws back changes nothing is only tested.
+- When the look back goes to a throw, it has that throw as it was made, and the balls where it left them. Which throw each key goes to, and the scores and cards beside it, are only tested.
 
 ## What's only tested
-The proofs stop at the game's state and its films. These are only tested:
 - **The screen and keys:** drawing the pitch and a film, the sidebar, the commentary, the pacing, and that each key or timer does the right thing, including which rival or ground an arrow chooses, which rival the sidebar names, and that staying after q changes nothing.
 - **Help:** the champion's choice in the look back and whether it's the same as yours, how long a hint shows, the counting of hints, and the number of throws in the question.
 - **A film's details:** a lob's path through the air, the force that's shown, and which balls are said to move or be hit.
 - **The grounds:** where the rough and the jack are put.
 - **The rivals' skill:** that the novice only rolls straight, that the regular misses no points, and that each level beats the one below.
 
-The proofs don't rule out a panic in the interface or in the rival's planning. It's checked as the program runs that the interface starts the next end only once this one is over, finishes only a throw that's under way, replays only a match that's been won, and rewinds only to a point that the match has reached.
+The proofs don't rule out a panic in the interface or in the rival's planning. These rules are checked on every call as the program runs, and not proved:
+- The next end starts only once this one is over, and never after a side has won.
+- Only a throw that's under way is finished, and only a match that's been won is replayed.
+- A match is rewound only to a point that it has reached.
 
 ## The code
 | In src/ | What they have |

@@ -14,3 +14,21 @@
 
 ### Noticed
 - Each press of h works the hint out again, which takes about 50 ms at the start of an end, and later keys wait behind it. Holding h for 3 s left the game 1 s behind, and Ctrl-C after 60 presses at once took 3 s.
+
+## 2027-01-07, second review, at 1e4dbfe
+**No bug found.** I looked where the review above didn't, on the built program at 80 by 24.
+
+### What I tried
+- **Level ends.** I searched out and played 8, against the novice and the regular, with 4 in a row in one match. Each scored nothing, and the other side opened the next. Looking back at one, the champion's choice in it, taking it back from a won match and changing the rival after it were all right. To see one, play the novice on ground 1, with each start as (column, row): lob 6 straight from (1, 5), lob 7 straight from (1, 6), roll 8 up from (1, 2), lob 9 down from (1, 4), lob 5 straight from (1, 6), and roll 4 up from (0, 8).
+- **The champion's choices.** I played all 99 grounds by hints against each rival, 18,816 throws in all. Every hint and every rival's throw spent the card, and left the balls, as a separate model did. The model's planning follows src/rival.stet, so this shows that the champion keeps to its plan, and not that no better throw exists.
+- **The rivals' order, and the grounds.** Hints won 99 of 99 matches against the novice, 99 against the regular and 49 against the champion. In the model, the regular took 1,512 of 1,750 ends from the novice. The 875 layouts that came up were all different, and each was the same against every rival.
+- **Throws as they're watched.** In 30 more matches I compared the balls and the caption in every frame of 1,416 throws at their own pace, with up to 12 hits in a throw, and in every step of each replay. All agreed with the model, including lobs in the air and the force that's said to be left.
+- **Timing.** A held key doesn't slow a throw. The rival's pause waits, and starts afresh, behind the rules, the question about quitting and a terminal that's too small.
+- **The terminal.** Single bytes at my turn, mouse clicks and the wheel all over the screen, keypad keys, two quick Escapes, 16 colors, a size of 0 by 0, output that isn't read for 3 s, closing the terminal in mid-match, and piped input or output. It uses no CPU while it waits for a key, and 3,000 takings back left its memory at about 3 MB.
+- Not tried: a level end against the champion.
+
+### For the owner to decide
+Nothing new. The question above, about taking back a change of rival, is still open.
+
+### Noticed
+- `echo q | tmp/main` is rightly refused, but its message, "can't use the terminal: the path or the operation is invalid", doesn't say that the input has to be the keyboard.

@@ -26,9 +26,12 @@ pub fn Game.start() -> Game {
   game
 }
 
+// Returns none once the program has exited. It's patient, so that a slow key can be timed.
+fn Game.next_output(self) -> List<u8>? { tasks.limit_waits(60s, () => @terminal.next()) }
+
 pub fn Game.wait_for(edit self, text: Str) {
   while not @screen.frame(0).text().contains(text) {
-    output = tasks.limit_waits(10s, () => @terminal.next()) catch _ { none }
+    output = @next_output() catch _ { none }
     _ = @screen.push(output else panic("it didn't show {text}, but {@screen.frame(0).text()}"))
   }
 }
@@ -44,7 +47,7 @@ pub fn Game.quit(self, keys: Str, exit_code: Int) {
   @terminal.add(keys.bytes)
 
   // Read to the end, since it can't end while the terminal's buffer is full.
-  while tasks.limit_waits(10s, () => @terminal.next()) is not none {}
+  while @next_output() is not none {}
   if not (exec.wait_for_end(@child) is :exited(code) and code == exit_code) {
     panic("it didn't exit with {exit_code}")
   }

@@ -15,7 +15,7 @@
 9. A wedge's caption accounts for all of its force.
 10. After taking throws back, the match plays on exactly as if they had never been made, apart from the counts of help.
 11. Looking back shows just what happened, and by itself changes nothing.
-12. A hint is always a throw that the player may make.
+12. A hint is always a throw that the player may make. A hint, or the champion's choice in the look back, is the champion's throw for just that position, whatever has been asked for, thrown or taken back before.
 13. Changing the rival leaves the score, the balls, the next end's layout and who opens it as they were.
 14. A rival that takes over makes just the throw that it would make in that position in any other match.
 15. One rival plays the whole of an end, even if throws in it are taken back.
@@ -44,6 +44,7 @@
 - The match waits while the rules, the look back or a question are shown, or the terminal is too small. A pause that was running then starts afresh.
 - In the look back, an end that has had no throw yet can't be reached. An arrow that has nowhere to go leaves the champion's choice on the screen.
 - A hint stays on the screen through a look back, and through a key that leaves the throw as it is, such as Up on the top row. Changing the throw and changing it back doesn't bring the hint back.
+- Only the first h of a turn waits for the champion to plan, even if the throw is changed or the look back is opened in between. In the look back, only the first h waits, for as long as it stays on that throw.
 - The champion "would have done the same" if it spends the same card, and leaves the jack and each side's balls on the same squares. Which of a side's balls lies where doesn't matter. The tracks that are drawn are still the champion's.
 - "The champion would have lobbed an 8." doesn't say what that throw hits.
 - With the champion's choice on the screen, the scores, cards and distances are those that it would have left.

@@ -117,5 +117,6 @@ The proofs don't rule out a panic in the interface or in the rival's planning. T
 | laws | What a throw has to do, written apart from motion for its claims |
 | end, contest, rival | Turns and cards, the match, and the computer's choice |
 | film, words | A throw as scenes, and their commentary |
+| adviser | The champion's throw in your place, which is kept so that asking again is quick |
 | look_back | Which past throw is on the screen, or the champion's choice in its place |
 | app, view, sidebar, picture, rules, main | The interface |

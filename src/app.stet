@@ -1,4 +1,5 @@
 // The state of the interface, and what the player can do to it.
+import ./adviser { Adviser }
 import ./contest { Contest }
 import ./end { Turn }
 import ./film { Playback, Scene }
@@ -38,6 +39,8 @@ pub data App {
   // Whether the replay's captions have given way to the result.
   is_replay_over: Bool = false,
   hint: Hint = :unasked,
+  // This is only for hints, so that looking back doesn't make it forget this turn's.
+  adviser: Adviser = Adviser.new(),
   hint_count: Int = 0,
   retry_count: Int = 0,
 }
@@ -135,7 +138,7 @@ pub fn App.give_hint(edit self) {
 
   if not @is_turn_of(:you) { return }
   if @hint is :unasked { @hint_count += 1 }
-  @plan = rival.choose(@contest.end, :you, :champion)
+  @plan = @adviser.throw_for(@contest.end)
   @hint = :showing
 }
 

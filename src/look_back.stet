@@ -1,4 +1,5 @@
 // Going over the throws of a match. Nothing here changes the match itself.
+import ./adviser { Adviser }
 import ./contest { Contest, Place }
 import ./end { Turn }
 import ./motion
@@ -11,6 +12,7 @@ pub type LookBack {
   // Whether that's the champion's choice, in place of the player's own.
   pub readonly shows_champion: Bool = false,
   pub asks_to_take_back: Bool = false,
+  adviser: Adviser = Adviser.new(),
 }
 
 // Returns none if the match has had no throw.
@@ -57,15 +59,21 @@ pub fn LookBack.is_yours(self) -> Bool { @turn().side is :you }
 
 // Shows the champion's choice in place of the player's throw, or the player's again.
 pub fn LookBack.switch_champion(edit self, contest: Contest) {
+  // In place of a throw of the player's, it's the champion's for the end as it stood before that.
+  claim if not old @shows_champion and contest.rewound(old @place).end.thrower() == :you {
+    @shows_champion
+      and @turn().throw == rival.choose(contest.rewound(old @place).end, :you, :champion)
+  }
+
   if @shows_champion {
-    self = LookBack.at(contest, @place)
+    self = LookBack { ..LookBack.at(contest, @place), adviser: @adviser }
     return
   }
 
   var imagined = contest.rewound(@place)
   if imagined.end.thrower() == :you {
-    imagined.play(:you, rival.choose(imagined.end, :you, :champion))
-    self = LookBack { place: @place, shown: imagined, shows_champion: true }
+    imagined.play(:you, @adviser.throw_for(imagined.end))
+    self = LookBack { place: @place, shown: imagined, shows_champion: true, adviser: @adviser }
   }
 }
 

@@ -795,6 +795,44 @@ test "taking back begins a new turn, which has no hint yet" {
   expect fields(player.press("hh"), "hints") == ["2"]
 }
 
+test "asking again gives the same hint and counts nothing, even if the throw has been changed" {
+  set_time_limit(120s)
+  var player = Player.at_menu()
+  expect player.press("\r{"h".repeat(200)}?").contains("Glancing")
+  hinted = player.press("?")
+  expect footer(hinted)[0] == "Hint: roll the 4." and fields(hinted, "hints") == ["1"]
+  expect player.app.plan == Throw { ..straight(7, 4), start: at(1, 7) }
+
+  expect player.press("{up}h".repeat(100) + "?").contains("Glancing")
+  expect player.press("?") == hinted
+}
+
+test "the look back switches between the same two throws, however often it's asked" {
+  set_time_limit(120s)
+  var player = Player.after_opening("4")
+  expect player.press("b{left}{"h".repeat(200)}?").contains("Glancing")
+  mine = player.press("?")
+  expect mine.contains("You rolled a 4.") and seen_on(mine)[4].find('Y') == 2
+
+  champions = player.press("h")
+  expect champions.contains("The champion would have rolled a 4.")
+  expect seen_on(champions)[7].find('Y') == 5 and fields(champions, "hints").is_empty()
+}
+
+test "a hint is for this turn, and not for the last one or one that was taken back" {
+  set_time_limit(120s)
+  var player = Player.after_opening("h")
+  second = player.press("h")
+  expect footer(second)[0] == "Hint: roll the 9." and fields(second, "hints") == ["2"]
+  expect player.app.plan
+    == Throw { start: at(1, 0), direction: :down, strength: 9, delivery: :roll }
+
+  again = player.press("b{left}\ryh")
+  expect footer(again)[0] == "Hint: roll the 4."
+  expect player.app.plan == Throw { ..straight(7, 4), start: at(1, 7) }
+  expect fields(again, "hints") == ["3"] and fields(again, "retries") == ["1"]
+}
+
 // Plays the end out by the hints, and returns the screen as the last ball comes to rest.
 fn Player.follow_hints(edit self) -> Text {
   while @app.contest.end.thrower() is some(side) {

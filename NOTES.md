@@ -41,6 +41,7 @@
 - A match is under way from the Enter that starts it until the screen shows that a side has won it. That includes the rival's turn, any rolling ball and the wait between ends. Looking back doesn't change whether it's under way, but taking throws back puts a won match under way again.
 - While a match is under way, q asks "Quit this match? It will be lost.", even on the page of rules or in a terminal that's too small. The key help then lists only the answers. y quits with exit code 0, n or Escape goes back to the screen that was there, and the game's other keys do nothing.
 - Before a match starts, and once it's won, q quits at once. Ctrl-C always does, with exit code 130.
+- If its input isn't the keyboard, or its output isn't the terminal, the program only says "boules: can't use the terminal: there's no terminal to read keys from or to draw on", and exits with code 1.
 - The match waits while the rules, the look back or a question are shown, or the terminal is too small. A pause that was running then starts afresh.
 - In the look back, an end that has had no throw yet can't be reached. An arrow that has nowhere to go leaves the champion's choice on the screen.
 - A hint stays on the screen through a look back, and through a key that leaves the throw as it is, such as Up on the top row. Changing the throw and changing it back doesn't bring the hint back.

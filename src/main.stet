@@ -17,6 +17,9 @@ const time_to_stop = 5s
 
 // Takes over the terminal, runs the view until it ends, and then puts the terminal back.
 fn run_on_screen(edit app: App) -> ui.Ending {
+  // `full_screen` refuses a pipe or a file too, but only says that the operation is invalid.
+  if not Terminal.is_terminal(:input) { fail terminal.NoTerminal {} }
+
   (ending, received) = terminal.full_screen(time_to_stop, screen => with ScreenIo = screen.io() {
     ui.run(edit app, (edit draft, edit provider) => with ui.View = edit provider {
       view.show(edit draft)

@@ -19,6 +19,7 @@
 13. Changing the rival leaves the score, the balls, the next end's layout and who opens it as they were.
 14. A rival that takes over makes just the throw that it would make in that position in any other match.
 15. One rival plays the whole of an end, even if throws in it are taken back.
+16. Declining to take throws back leaves the match, the counts and the chosen rival as they were.
 
 ## Other rules that a player would notice
 - The pitch is 12 squares by 9, with boards all round, so no ball goes out of play. The jack moves like any other ball.

@@ -82,7 +82,7 @@ The proofs cover what the game works out. Showing it on the screen is only teste
 - Choosing a rival with Up and Down changes nothing but that choice. The next end's layout and opener, and the score, follow the rules above whichever rival is chosen.
 - Starting a match or an end gives it the chosen rival, and leaves the earlier ends with theirs.
 - The rival's throw is worked out from just the end as it stands and that end's rival, so one that takes over throws as it would in any other match.
-- The keys and timers that play the match never change the choice of rival during an end, or once a side has won. That doesn't cover your answer to the question about taking throws back.
+- The keys and timers that play the match never change the choice of rival during an end, or once a side has won. The one exception is a y that takes throws back.
 
 **Previews and replays**
 - A preview, a throw and a replay are each drawn from a *film*, which is the throw worked out step by step. A film has every step on the ground, in order, and ends where the throw really leaves the balls.
@@ -94,7 +94,7 @@ The proofs cover what the game works out. Showing it on the screen is only teste
 - A hint is the champion's choice and a throw that you may make, and it leaves the match as it is.
 - Rewinding a match to any earlier point gives exactly the match that stood there, whatever has been thrown since.
 - Taking throws back rewinds the match to just before one of its throws, and sets that throw up as it was really made. It brings back the rival that played that end, counts one retry, and leaves the count of hints as it is. That this is the throw you were looking at is only tested.
-- Opening the look back, using its keys and closing it change nothing else in the game. That declining to take throws back changes nothing is only tested.
+- Opening the look back, using its keys and closing it change nothing else in the game. Nor does the question about taking throws back, unless you answer y, so declining leaves the match, the counts and the chosen rival as they were.
 - When the look back goes to a throw, it has that throw as it was made, and the balls where it left them. Which throw each key goes to, and the scores and cards beside it, are only tested.
 
 ## What's only tested

@@ -186,7 +186,8 @@ fn live_caption(playback: Playback) -> Text {
 
 fn handle_keys(edit app: App) {
   // Apart from taking throws back, the choice of rival never changes in an end or a won match.
-  claim if app.level != old app.level and not (old app).asks_to_take_back() {
+  claim if app.level != old app.level
+      and not ((old app).asks_to_take_back() and ui.is_pressed(:char('y')) returned true) {
     old app.stage is :choosing
       or (old app.contest.end.thrower() is none
         and Side.all.all(side => (old app.contest).score(side) < 7))
@@ -240,6 +241,17 @@ fn handle_look_back_keys(edit app: App) {
 }
 
 fn handle_take_back_keys(edit app: App) {
+  proved require app.asks_to_take_back()
+
+  // Without a y, nothing changes outside the look back, which stays on the same throw.
+  claim if ui.is_pressed(:char('y')) never returned true {
+    app.without_look_back() == (old app).without_look_back()
+      and old app.stage is :looking_back(was, _)
+      and app.stage is :looking_back(look, _)
+      and look.place == was.place
+      and look.shown == was.shown
+  }
+
   if ui.is_pressed(:char('y'), help: "take back") { return app.take_back() }
   if ui.is_pressed(:char('n'), help: "cancel") or ui.is_pressed(:escape, help: "cancel") {
     if edit app.stage is :looking_back(look, _) { look.asks_to_take_back = false }

@@ -1149,3 +1149,17 @@ test "taking back a throw from after a change of rival keeps the change" {
   expect screen.contains("· end 2 ·") and fields(screen, "retries") == ["1"]
   expect rival_on(screen) == "Novice" and player.app.level == :novice
 }
+
+test "declining to take throws back keeps the rival that was chosen for the next end" {
+  set_time_limit(120s)
+  var player = Player.after_hinted_end()
+  waiting = player.press(up)
+  before = copy player.app
+  expect player.press("b\r").contains("Take back 1 throw")
+  _ = player.press(each("n", escape))
+  expect player.press(escape) == waiting and rival_on(waiting) == "Novice"
+  expect player.app == before
+
+  reply = player.press("nh\r   ")
+  expect reply.contains("The rival rolled a 6") and seen_on(reply)[4][6] == 'R'
+}

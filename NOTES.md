@@ -20,6 +20,7 @@
 14. A rival that takes over makes just the throw that it would make in that position in any other match.
 15. One rival plays the whole of an end, even if throws in it are taken back.
 16. Declining to take throws back leaves the match, the counts and the chosen rival as they were.
+17. Taking back returns to just before the throw that was being looked at, whether or not the champion's choice was showing.
 
 ## Other rules that a player would notice
 - The pitch is 12 squares by 9, with boards all round, so no ball goes out of play. The jack moves like any other ball.

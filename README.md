@@ -93,7 +93,7 @@ The proofs cover what the game works out. Showing it on the screen is only teste
 **Hints, looking back and trying again**
 - A hint is the champion's choice and a throw that you may make, and it leaves the match as it is.
 - Rewinding a match to any earlier point gives exactly the match that stood there, whatever has been thrown since.
-- Taking throws back rewinds the match to just before one of its throws, and sets that throw up as it was really made. It brings back the rival that played that end, counts one retry, and leaves the count of hints as it is. That this is the throw you were looking at is only tested.
+- Taking throws back rewinds the match to just before the throw that the look back is on, and sets that throw up as it was really made. It brings back the rival that played that end, counts one retry, and leaves the count of hints as it is. Of the look back's keys, only the arrows go to another throw, so showing the champion's choice doesn't change which is taken back.
 - Opening the look back, using its keys and closing it change nothing else in the game. Nor does the question about taking throws back, unless you answer y, so declining leaves the match, the counts and the chosen rival as they were.
 - When the look back goes to a throw, it has that throw as it was made, and the balls where it left them. Which throw each key goes to, and the scores and cards beside it, are only tested.
 

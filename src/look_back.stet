@@ -14,6 +14,8 @@ pub type LookBack {
   pub asks_to_take_back: Bool = false,
   adviser: Adviser = Adviser.new(),
 }
+  // The throw on the screen is made from `place`, which is where taking it back returns to.
+  claim @shown.earlier_ends.size == @place.end and @shown.end.turns.size == @place.throws + 1
 
 // Returns none if the match has had no throw.
 pub fn LookBack.latest(contest: Contest) -> LookBack? {
@@ -22,7 +24,7 @@ pub fn LookBack.latest(contest: Contest) -> LookBack? {
 
 fn LookBack.at(contest: Contest, place: Place) -> LookBack {
   // It shows the throw that was made from that place, and the balls where that left them.
-  claim result.turn() == contest.end_at(place.end).turns[place.throws]
+  claim result.place == place and result.turn() == contest.end_at(place.end).turns[place.throws]
   claim result.shown.end.pitch
     == motion.outcome(result.turn().before, result.turn().side, result.turn().throw)
 
@@ -59,6 +61,8 @@ pub fn LookBack.is_yours(self) -> Bool { @turn().side is :you }
 
 // Shows the champion's choice in place of the player's throw, or the player's again.
 pub fn LookBack.switch_champion(edit self, contest: Contest) {
+  claim @place == old @place
+
   // In place of a throw of the player's, it's the champion's for the end as it stood before that.
   claim if not old @shows_champion and contest.rewound(old @place).end.thrower() == :you {
     @shows_champion

@@ -223,6 +223,14 @@ fn handle_look_back_keys(edit app: App) {
   claim app == (old app).without_look_back()
     or app.without_look_back() == (old app).without_look_back()
 
+  // While it's open, only an arrow goes to another throw, so h and Enter stay on this one.
+  claim if App.close_look_back never called
+      and old app.stage is :looking_back(was, _)
+      and app.stage is :looking_back(look, _)
+      and look.place != was.place {
+    any ui.is_pressed(key) returned true { key is :left | :right | :up | :down }
+  }
+
   if edit app.stage is :looking_back(look, _) {
     if ui.is_pressed(:left) { look.change_throw(app.contest, -1) }
     if ui.is_pressed(:right) { look.change_throw(app.contest, 1) }

@@ -982,12 +982,14 @@ test "at each throw of a lost match, the champion's choice and the question fit 
   _ = player.press("b")
   for _ in player.app.contest.throw_places() {
     is_yours = player.press("").contains("You rolled") or player.press("").contains("You lobbed")
+    position = footer(player.press(""))[1]
     for keys in ["h", "\r", "n"] {
       screen = player.press(keys)
       expect screen.contains("The champion would have") == is_yours
       expect screen.contains("q quit") and not screen.contains("…")
     }
 
+    expect footer(player.press(""))[1] == position
     _ = player.press(left)
   }
 
@@ -1162,4 +1164,24 @@ test "declining to take throws back keeps the rival that was chosen for the next
 
   reply = player.press("nh\r   ")
   expect reply.contains("The rival rolled a 6") and seen_on(reply)[4][6] == 'R'
+}
+
+test "the throw that's taken back is the one on the screen, with or without the champion's choice" {
+  set_time_limit(120s)
+  var player = Player.after_hinted_end()
+  _ = player.press("n\r")
+  _ = player.watch()
+  (keys, story) = each(
+    ("", "You rolled a 6"),
+    ("h", "The champion would have rolled a 5."),
+    ("hh", "You rolled a 6"),
+  )
+
+  looking = player.press("b{left}{keys}")
+  expect footer(looking)[0].starts_with(story) and footer(looking)[1] == "End 2, throw 1 of 2."
+  expect footer(player.press("\r"))[1] == "Take back 2 throws, and play on from there?"
+
+  screen = player.press("y")
+  expect screen.contains("· end 2 ·") and fields(screen, "score") == ["2", "0"]
+  expect footer(screen)[0] == "You open this end." and player.app.plan == straight(4, 6)
 }

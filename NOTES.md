@@ -1,7 +1,7 @@
 # Notes
 
 ## Open questions
-- Should a change of rival outlast taking back a throw that was made before it? It doesn't today. The ticket says that the chosen rival plays "until I change it again", but by rule 10 the match plays on as if those throws had never been made. So the rival that played that end comes back, and stays until the player changes it again.
+None.
 
 ## What must always hold
 1. A collision never creates force.
@@ -54,4 +54,4 @@
 - The question about taking throws back takes the place of "End 1, throw 2 of 5.". The key help then lists only the answers and q, and ? does nothing.
 - Taking throws back leaves the choice of preview, by v, as it is.
 - In the look back, the sidebar names the rival that played the end on the screen. A rival that's been chosen for the next end is still chosen when the look back closes.
-- Taking throws back undoes every change of rival since the earliest of them, including a choice for an end that hasn't started.
+- Taking throws back undoes every change of rival since the earliest of them, including a choice for an end that hasn't started. The question doesn't say so, since the sidebar beside it names the rival that will come back.

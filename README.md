@@ -1,7 +1,7 @@
 # Boules on Squared Gravel
 A bowling contest without aim or luck. You and a computer rival throw steel balls across a grid, and try to leave them nearest the small wooden target, the jack. The first to 7 points wins, and the match ends with a replay of the decisive throw.
 
-It needs a terminal of at least 80 by 24. To build and run it:
+It needs a terminal of at least 80 by 24, and reads its keys from there, not from a pipe or a file. To build and run it:
 
     stet build
     tmp/main
@@ -91,15 +91,18 @@ The proofs cover what the game works out. Showing it on the screen is only teste
 - The replay starts the decisive throw's film from its beginning, and that film ends with the balls where the throw left them in the match. Playing it through is only tested.
 
 **Hints, looking back and trying again**
-- A hint is the champion's choice and a throw that you may make, and it leaves the match as it is.
+- A hint is the champion's throw for just that position, whatever you've asked for, thrown or taken back before. It's a throw that you may make, and it leaves the match as it is.
+- The champion's choice in the look back is likewise its throw for the end as it stood just before yours.
 - Rewinding a match to any earlier point gives exactly the match that stood there, whatever has been thrown since.
 - Taking throws back rewinds the match to just before the throw that the look back is on, and sets that throw up as it was really made. It brings back the rival that played that end, counts one retry, and leaves the count of hints as it is. Of the look back's keys, only the arrows go to another throw, so showing the champion's choice doesn't change which is taken back.
-- Opening the look back, using its keys and closing it change nothing else in the game. Nor does the question about taking throws back, unless you answer y, so declining leaves the match, the counts and the chosen rival as they were.
+- Opening the look back, using its keys and closing it change nothing else in the game. Nor does declining to take throws back, so the match, the counts and the chosen rival stay as they were.
 - When the look back goes to a throw, it has that throw as it was made, and the balls where it left them. Which throw each key goes to, and the scores and cards beside it, are only tested.
 
 ## What's only tested
 - **The screen and keys:** drawing the pitch and a film, the sidebar, the commentary, the pacing, and that each key or timer does the right thing, including which rival or ground an arrow chooses, which rival the sidebar names, and that staying after q changes nothing.
-- **Help:** the champion's choice in the look back and whether it's the same as yours, how long a hint shows, the counting of hints, and the number of throws in the question.
+- **Help:** where the champion's choice leaves the balls in the look back and whether it's the same as yours, how long a hint shows, the counting of hints, and the number of throws in the question.
+- **Keeping up:** that asking again for a hint or the champion's choice is quick, and that no repeated key holds up Ctrl-C on a screen that's waiting for you.
+- **The terminal:** putting it back, and refusing input or output that's somewhere else.
 - **A film's details:** a lob's path through the air, the force that's shown, and which balls are said to move or be hit.
 - **The grounds:** where the rough and the jack are put.
 - **The rivals' skill:** that the novice only rolls straight, that the regular misses no points, and that each level beats the one below.

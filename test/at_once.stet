@@ -19,7 +19,7 @@ fn Limit.measure() -> Limit {
   game.press("\r", "Your throw")
   started = Clock.monotonic()
   game.press("h", "Hint:")
-  Limit { time: max(1s, (Clock.monotonic() - started) * 8) }
+  Limit { time: max(500ms, (Clock.monotonic() - started) * 8) }
 }
 
 fn Limit.check<E>(self, what: Str, act: fn() fails E) {

@@ -1,48 +1,13 @@
-// A Session runs the view with no terminal.
 import random
 import ./contest { Place }
 import ./grid { Square }
-import ./ground { Ground }
 import ./motion
+import ./play/keys { down, escape, left, right, up }
+import ./play/player { Player }
+import ./play/reading { facts, fields, footer, quit_question, rival_on }
 import ./rival { Level }
 import ./sketch { at, lines_of, seen_on, straight, without_rough }
 import ./throw { Direction, Throw }
-
-const up = "\x1b[A"
-const down = "\x1b[B"
-const right = "\x1b[C"
-const left = "\x1b[D"
-const escape = "\x1b"
-
-const question = "Quit this match? It will be lost."
-
-type Player { app: App, session: ui.Session }
-
-// A player at the start of a match against the novice.
-fn Player.new() -> Player {
-  Player {
-    app: App { level: :novice, contest: Contest.new(1, :novice), stage: :at_rest },
-    session: ui.Session.new((80, 24)),
-  }
-}
-
-// A player who has just started the program.
-fn Player.at_menu() -> Player { Player { ..Player.new(), app: App.new() } }
-
-// Types these keys, and returns the screen.
-fn Player.press(edit self, keys: Str) -> Text {
-  @session.send_keys(keys)
-  frame = @session.render((edit provider) => with ui.View = edit provider { show(edit @app) })
-  frame.text()
-}
-
-// Lets time pass until the screen needs a key, and returns it.
-fn Player.watch(edit self) -> Text {
-  loop {
-    screen = @press("")
-    @session.advance(@session.next_timeout() else return screen)
-  }
-}
 
 // Plays the end out from whichever starting square is free.
 fn Player.finish_end(edit self) -> Text {
@@ -54,20 +19,9 @@ fn Player.finish_end(edit self) -> Text {
   @watch()
 }
 
-// Lets the film that's on the screen play out, and returns each screen of it.
-fn Player.watch_film(edit self) -> List<Text> {
-  var screens = List<Text>()
-  loop {
-    screen = @press("")
-    if @app.playback() is none { return screens }
-    screens.push(screen)
-    @session.advance(@session.next_timeout() else return screens)
-  }
-}
-
 test "the player chooses a rival and a ground" {
-  var player = Player.at_menu()
-  expect player.press("").contains("▸ Regular") and player.press("").contains("Ground 1")
+  var player = Player.new()
+  expect player.screen().contains("▸ Regular") and player.screen().contains("Ground 1")
   expect player.press(left).contains("Ground 99")
   expect player.press("{right}{right}{down}{down}{up}").contains("The champion plans")
   screen = player.press("\r")
@@ -78,7 +32,7 @@ test "the rival plays at the level that was chosen" {
   set_time_limit(120s)
   var replies = List<Throw>()
   for (keys, level) in [(up, Level.novice), ("", Level.regular), (down, Level.champion)] {
-    var player = Player.at_menu()
+    var player = Player.new()
     _ = player.press("{keys}\r9\r ")
     before = copy player.app.contest.end
     _ = player.press("  ")
@@ -92,27 +46,27 @@ test "the rival plays at the level that was chosen" {
 }
 
 test "a match opens with the gravel, the jack and both hands" {
-  var player = Player.new()
-  screen = player.press("")
+  var player = Player.against(:novice)
+  screen = player.screen()
   expect screen.contains("░░░░") and screen.contains(" ▄▄ ") and screen.contains("Your throw")
   expect screen.count("4 5 6 7 8 9") == 2 and not screen.contains("…")
 }
 
 test "the keys choose a start, a direction, a card and a delivery" {
-  var player = Player.new()
+  var player = Player.against(:novice)
   expect player.press("{up}{up}{right}dd9l").contains("╭9↘╮")
   expect player.app.plan == Throw { start: at(1, 2), direction: :down, strength: 9, delivery: :lob }
 }
 
 test "d and l come round to where they began" {
-  var player = Player.new()
+  var player = Player.against(:novice)
   expect player.press("dl").contains("╭6↗╮")
   _ = player.press("ddl")
-  expect player.app.plan == Player.new().app.plan
+  expect player.app.plan == Player.against(:novice).app.plan
 }
 
 test "the start stays on the starting squares" {
-  var player = Player.new()
+  var player = Player.against(:novice)
   _ = player.press((down + right).repeat(12))
   expect player.app.plan.start == at(1, 8)
   _ = player.press((up + left).repeat(12))
@@ -120,7 +74,7 @@ test "the start stays on the starting squares" {
 }
 
 test "a throw is shown before it counts, and then the rival replies" {
-  var player = Player.new()
+  var player = Player.against(:novice)
   expect player.press("4\r").contains("Your ball sets off with a force of 4.")
   expect player.app.contest.end.turns.is_empty()
   expect player.press(" ").contains("You rolled a 4. You hold 1 point.")
@@ -132,35 +86,28 @@ test "a throw is shown before it counts, and then the rival replies" {
 }
 
 test "keys that are pressed out of turn throw nothing" {
-  var player = Player.new()
+  var player = Player.against(:novice)
   _ = player.press("\r\r9\r \r\r")
   expect player.app.contest.end.turns.size == 1 and player.app.is_turn_of(:rival)
 }
 
 test "n starts the next end once the last ball is at rest" {
-  var player = Player.new()
+  var player = Player.against(:novice)
   expect player.finish_end().contains("The rival takes the end.")
   expect player.press(" \r").contains("end 1")
   expect player.press("n").contains("end 2")
-  expect player.app.plan == Player.new().app.plan
-}
-
-// A player whose end is on smooth gravel, with the jack here.
-fn Player.with_jack(column: Int, row: Int) -> Player {
-  var player = Player.new()
-  player.app.contest = Contest.on(1, Ground.smooth(at(column, row)), :novice)
-  player
+  expect player.app.plan == Player.against(:novice).app.plan
 }
 
 test "the preview counts the force down to the first hit, and v shows the rest" {
   var player = Player.with_jack(7, 4)
-  expect player.press("").contains("▐╭6→╮ 5   4   3   2   1  ╭ 0╮ ▄▄  ·   ·   ·   ·  ▌")
-  expect player.press("").contains("Your ball stops at distance² 1.")
+  expect player.screen().contains("▐╭6→╮ 5   4   3   2   1  ╭ 0╮ ▄▄  ·   ·   ·   ·  ▌")
+  expect player.screen().contains("Your ball stops at distance² 1.")
   expect player.press("8").contains("▐╭8→╮ 7   6   5   4   3  ╭ 2╮ ▄▄  ·   ·   ·   ·  ▌")
-  expect player.press("").contains("Your ball strikes the jack, which inherits 2.")
+  expect player.screen().contains("Your ball strikes the jack, which inherits 2.")
   expect player.press("l").contains("▐╭8→╮ ^   ^   ^   ^   ^  ╭ 2╮ ▄▄  ·   ·   ·   ·  ▌")
   expect player.press("v").contains("▐╭8→╮ ^   ^   ^   ^   ^  ▄██▄ ·   1   ▄▄  ·   ·  ▌")
-  expect player.press("").contains("After this throw: You hold 1 point.")
+  expect player.screen().contains("After this throw: You hold 1 point.")
 }
 
 test "a throw is drawn a square at a time, and the caption keeps up with its hits" {
@@ -182,24 +129,12 @@ test "a throw is drawn a square at a time, and the caption keeps up with its hit
   ]
   expect screens[5].contains("Your ball strikes a rival ball, which inherits 3.")
   expect screens[7].contains("A rival ball strikes the jack, which inherits 2.")
-  expect seen_on(player.press(""))[4] == "...Y.R..o..."
-}
-
-// A player who has set up an 8 that would wedge between two of the rival's balls with 1 left.
-fn Player.before_wedge() -> Player {
-  var player = Player.at_menu()
-  for keys in ["\r{down.repeat(3)}6\r", "7\r"] {
-    _ = player.press(keys)
-    _ = player.watch()
-  }
-
-  _ = player.press("{up.repeat(6)}{right}dd8")
-  player
+  expect seen_on(player.screen())[4] == "...Y.R..o..."
 }
 
 test "a wedge's preview says where its force goes" {
   var player = Player.before_wedge()
-  expect player.press("").contains("Your ball wedges between two balls, and its last 1 is lost.")
+  expect player.screen().contains("Your ball wedges between two balls, and its last 1 is lost.")
   expect player.press("9").contains("Your ball wedges between two balls, which get 1 each.")
 }
 
@@ -210,7 +145,7 @@ test "a throw says what its wedge loses, as its preview did" {
   _ = player.press("\r")
   expect player.watch_film().any(screen => screen.contains(said))
 
-  seen = seen_on(player.press(""))
+  seen = seen_on(player.screen())
   expect seen[5][5] == 'Y' and seen[5][7] == 'R' and seen[7][5] == 'R' and seen[6][6] == 'o'
 }
 
@@ -228,11 +163,11 @@ test "a starting square that's taken can't be thrown from" {
 
 // On the first ground, a 4 sticks in the rough at (2, 4), so a roll from (1, 4) strikes it at once.
 test "a ball that stays on its starting square is in the preview, and on the pitch afterwards" {
-  var player = Player.new()
+  var player = Player.against(:novice)
   _ = player.press("4\r")
   _ = player.watch()
   expect seen_on(player.press("{right}v"))[4] == ".Y#.Y#......"
-  expect player.press("").contains("╰5→╯")
+  expect player.screen().contains("╰5→╯")
 
   _ = player.press("\r")
   screen = player.watch()
@@ -272,7 +207,7 @@ test "wherever the start is put, every ball is drawn where it lies or would stop
 }
 
 test "a throw does what its preview showed" (choices: [u16; 3]) {
-  var player = Player.new()
+  var player = Player.against(:novice)
   for choice in choices {
     _ = player.watch()
     throws = player.app.contest.end.throws(:you)
@@ -284,7 +219,7 @@ test "a throw does what its preview showed" (choices: [u16; 3]) {
 }
 
 test "the match ends with a replay of the decisive throw" {
-  var player = Player.new(), screen = player.finish_end()
+  var player = Player.against(:novice), screen = player.finish_end()
   while screen.contains("next end") {
     _ = player.press("n")
     screen = player.finish_end()
@@ -300,25 +235,8 @@ test "the match ends with a replay of the decisive throw" {
   expect player.press("r").contains("Replay of the decisive throw")
   expect player.app.playback()?.current().pitch == turn.before
 
-  expect player.press("n").contains("Ground 2") and player.press("").contains("▸ Novice")
+  expect player.press("n").contains("Ground 2") and player.screen().contains("▸ Novice")
   expect player.press("\r").count("score     0") == 2
-}
-
-// A player whose match was played off the screen, as the regular would against the novice.
-fn Player.after_win() -> Player {
-  var player = Player.new()
-  edit contest = player.app.contest
-  while contest.winner() is none {
-    if contest.is_end_over() { contest.start_next_end(:novice) }
-    while contest.end.thrower() is some(side) {
-      contest.play(
-        side,
-        rival.choose(contest.end, side, if side is :you { :regular } else { :novice }),
-      )
-    }
-  }
-
-  player
 }
 
 test "the replay slowly draws each scene of the decisive throw, and then the result" {
@@ -327,11 +245,11 @@ test "the replay slowly draws each scene of the decisive throw, and then the res
   turn = contest.decisive_turn() else panic("there's no decisive throw")
   scenes = film.scenes(turn)
   result = "You win the match, {contest.score(:you)} to {contest.score(:rival)}!"
-  expect player.press("").contains(result)
+  expect player.screen().contains(result)
 
   _ = player.press(" ")
   for index, scene in scenes {
-    screen = player.press("")
+    screen = player.screen()
     if not scene.is_airborne() {
       expect without_rough(seen_on(screen)) == without_rough(lines_of(scene.pitch, 9))
     }
@@ -346,7 +264,7 @@ test "the replay slowly draws each scene of the decisive throw, and then the res
   // The points are those that the throw left, and not those at the close of the end.
   lead = measure.lead(scenes[scenes.size - 1].pitch)
   expect lead != measure.lead(contest.end.pitch)
-  expect player.press("").contains(words.standing(lead)) and player.press("").contains(result)
+  expect player.screen().contains(words.standing(lead)) and player.screen().contains(result)
   expect player.session.next_timeout() is none
 }
 
@@ -364,7 +282,7 @@ test "a replay that ends in a wedge says that its last 1 is lost, and then gives
 }
 
 test "the rules fit on the screen, and the match waits behind them" {
-  var player = Player.new()
+  var player = Player.against(:novice)
   _ = player.press("\r?")
   screen = player.watch()
   expect screen.contains("Cards") and screen.contains("wins.") and not screen.contains("…")
@@ -372,7 +290,7 @@ test "the rules fit on the screen, and the match waits behind them" {
 }
 
 test "the rules say where the force goes in a glancing hit and in a wedge" {
-  var player = Player.new()
+  var player = Player.against(:novice)
   screen = player.press("?")
   page = screen.words().list().join(" ")
   expect page.contains("and split the force. The clipped ball gets the larger half.")
@@ -382,16 +300,16 @@ test "the rules say where the force goes in a glancing hit and in a wedge" {
 }
 
 test "a terminal that's too small is told so, and q and y still quit" {
-  var player = Player.new()
+  var player = Player.against(:novice)
   player.session.resize(each((79, 24), (80, 23)))
   expect player.press("\r").contains("at least 80 by 24") and player.app.is_turn_of(:you)
-  expect player.press("q").contains(question) and not player.session.has_quit()
+  expect player.press("q").contains(quit_question) and not player.session.has_quit()
   _ = player.press("y")
   expect player.session.has_quit()
 }
 
 test "q quits at once before a match starts" {
-  var player = Player.at_menu()
+  var player = Player.new()
   _ = player.press(each("", "?"))
   player.session.resize(each((80, 24), (60, 20)))
   _ = player.press("q")
@@ -405,9 +323,10 @@ test "q quits at once when a match is won, before, during or after its replay" {
 }
 
 test "q asks before it quits a match, and only an answer does anything" {
-  var player = Player.at_menu()
+  var player = Player.new()
   asking = player.press("\rq")
-  expect asking.trim().lines().map(line => line.trim()) == [question, "y quit  n stay  escape stay"]
+  expect asking.trim().lines().map(line => line.trim())
+    == [quit_question, "y quit  n stay  escape stay"]
 
   before = copy player.app
   for key in ["q", "\r", " ", "9", "d", "l", "v", "r", "?", up, down, left, right] {
@@ -419,33 +338,25 @@ test "q asks before it quits a match, and only an answer does anything" {
 }
 
 test "Escape goes back to the throw that was being set up, or to the rules" {
-  var player = Player.at_menu()
+  var player = Player.new()
   planning = player.press("\r{down}d8lv")
-  expect player.press("q{up}4").contains(question)
+  expect player.press("q{up}4").contains(quit_question)
   expect player.press(escape) == planning
 
   page = player.press("?")
-  expect page.contains("Glancing") and player.press("q").contains(question)
+  expect page.contains("Glancing") and player.press("q").contains(quit_question)
   expect player.press(escape) == page
 }
 
-// Presses q, waits ten seconds and presses n, and returns the screen.
-fn Player.hesitate(edit self) -> Text {
-  expect @press("q").contains(question)
-  @session.advance(10s)
-  expect @press("").contains(question)
-  @press("n")
-}
-
 test "a rolling ball and the rival wait while the question is up" {
-  var player = Player.at_menu()
+  var player = Player.new()
   _ = player.press("\r4\r")
   player.session.advance(key_scene_time)
-  rolling = player.press("")
+  rolling = player.screen()
   expect seen_on(rolling)[4].find('Y') == 1 and player.hesitate() == rolling
   _ = player.watch_film()
 
-  thinking = player.press("")
+  thinking = player.screen()
   expect seen_on(thinking)[4].find('Y') == 2 and thinking.contains("The rival is thinking…")
   expect player.hesitate() == thinking and thinking.contains("4 5 6 7 8 9")
   screen = player.watch()
@@ -453,8 +364,7 @@ test "a rolling ball and the rival wait while the question is up" {
 }
 
 test "the n that answers the question doesn't start the next end" {
-  var player = Player.at_menu()
-  _ = player.press("\r")
+  var player = Player.against(:regular)
   finished = player.finish_end()
   expect finished.contains("end 1") and finished.contains("The rival takes the end.")
   expect player.press("qn") == finished
@@ -462,25 +372,25 @@ test "the n that answers the question doesn't start the next end" {
 }
 
 test "the question outlasts a change of size" {
-  var player = Player.at_menu()
+  var player = Player.new()
   first_throw = player.press("\r")
   player.session.resize((60, 20))
-  expect player.press("q").contains(question)
+  expect player.press("q").contains(quit_question)
   player.session.resize((80, 24))
-  expect player.press("").contains(question)
+  expect player.screen().contains(quit_question)
   expect player.press("n") == first_throw
 }
 
 // This includes the last throw, whose ball is still rolling when the match's result is settled.
 test "q asks on every screen of a match until one shows the winner, and staying changes nothing" {
-  var player = Player.new(), screen = player.press("")
+  var player = Player.against(:novice), screen = player.screen()
   while not screen.contains("wins the match") {
     before = copy player.app
     expect player.hesitate() == screen and player.app == before and not player.session.has_quit()
 
     if player.session.next_timeout() is some(delay) {
       player.session.advance(delay)
-      screen = player.press("")
+      screen = player.screen()
     } else if player.app.is_turn_of(:you) {
       player.app.plan.start = player.app.contest.end.throws(:you)[0].start
       screen = player.press("\r")
@@ -494,7 +404,8 @@ test "q asks on every screen of a match until one shows the winner, and staying 
 }
 
 test "no order of keys and pauses breaks the screen" (seed: u32) {
-  var player = Player { ..Player.new(), app: App { ..App.new(), level: :novice } }
+  var player = Player.new()
+  _ = player.press(up)
   var rng = random.new(seed)
   usual: List<Str> = ["\r", "\r", "\r", " ", " ", " ", left, right, "d", "l", "v", "4", "9", "?"]
   keys = usual + ["r", "n", "b", "b", "y", up, down]
@@ -508,7 +419,7 @@ test "no order of keys and pauses breaks the screen" (seed: u32) {
 test "on any screen of a match, no one key quits, and keys behind the question change nothing" (
   seed: u32,
 ) {
-  var player = Player.new(), rng = random.new(seed)
+  var player = Player.against(:novice), rng = random.new(seed)
   strays: List<Str> = [
     "\r",
     "\r",
@@ -531,8 +442,8 @@ test "on any screen of a match, no one key quits, and keys behind the question c
     player.session.resize(if rng.below(5) == 0 { (60, 20) } else { (80, 24) })
     screen = player.press(keys[rng.below(keys.size)])
     before = copy player.app
-    expect player.press("q").contains(question)
-    expect player.press(strays[rng.below(strays.size)]).contains(question)
+    expect player.press("q").contains(quit_question)
+    expect player.press(strays[rng.below(strays.size)]).contains(quit_question)
 
     player.session.advance(10s)
     expect player.press(if rng.below(2) == 0 { "n" } else { escape }) == screen
@@ -541,28 +452,8 @@ test "on any screen of a match, no one key quits, and keys behind the question c
   }
 }
 
-// What the sidebar has beside this label, from top to bottom.
-fn fields(screen: Str, label: Str) -> List<Text> {
-  screen.lines().filter_map(line => {
-    beside_pitch = try line.cut_text("▌").1
-    value = try beside_pitch.trim().strip_prefix(label)
-    "{value.trim()}"
-  })
-}
-
-// The two lines of commentary, and then the key help.
-fn footer(screen: Str) -> List<Text> { screen.lines()[21..].map(line => "{line.trim()}") }
-
-// A player against the regular who has made one throw with these keys, and is to throw again.
-fn Player.after_opening(keys: Str) -> Player {
-  var player = Player.at_menu()
-  _ = player.press("\r{keys}\r")
-  _ = player.watch()
-  player
-}
-
 test "b does nothing before the first throw, while a ball rolls or while the rival thinks" {
-  var player = Player.at_menu()
+  var player = Player.new()
   for keys in ["", "\r", "4\r", " ", " "] {
     screen = player.press(keys)
     expect player.press("b") == screen and not screen.contains("look back")
@@ -604,27 +495,20 @@ test "in the look back, q, the rules and a small terminal act as elsewhere" {
   player.session.resize((60, 20))
   expect player.press("{right}b").contains("at least 80 by 24")
   player.session.resize((80, 24))
-  expect player.press("") == looking
+  expect player.screen() == looking
 }
 
 test "an end that has had no throw can't be looked back at" {
   var player = Player.after_win()
   player.app.contest = player.app.contest.rewound(Place { end: 1, throws: 0 })
-  expect player.press("").contains("end 2") and player.app.is_turn_of(:you)
+  expect player.screen().contains("end 2") and player.app.is_turn_of(:you)
   latest = player.press("b")
   expect latest.contains("End 1, throw 12 of 12.") and latest.contains("· end 1 ·")
   expect player.press(right) == latest and player.press(down) == latest
 }
 
-// All that the look back has to repeat of a screen.
-fn facts(screen: Str) -> List<Text> {
-  ["{screen.lines()[0]}", footer(screen)[0]]
-    + without_rough(seen_on(screen))
-    + ["score", "cards", "distance²"].flat_map(label => fields(screen, label))
-}
-
 test "the look back repeats each throw of a match as it was shown, and changes nothing" {
-  var player = Player.new(), seen = List<List<Text>>()
+  var player = Player.against(:novice), seen = List<List<Text>>()
   while player.app.is_match_under_way() {
     if player.app.contest.is_end_over() { _ = player.press("n") }
     if player.app.is_turn_of(:you) {
@@ -637,7 +521,7 @@ test "the look back repeats each throw of a match as it was shown, and changes n
   before = copy player.app
   _ = player.press("b")
   for index, then in reverse seen {
-    screen = player.press("")
+    screen = player.screen()
     expect facts(screen) == then
     expect footer(screen)[1] == "End {index / 12 + 1}, throw {index % 12 + 1} of 12."
     _ = player.press(left)
@@ -652,13 +536,13 @@ test "the replay, and the pause before it, wait behind the look back" {
   waiting = player.press(each("", "   "))
   looking = player.press("b")
   player.session.advance(10s)
-  expect looking.contains("throw 12 of 12.") and player.press("") == looking
+  expect looking.contains("throw 12 of 12.") and player.screen() == looking
   expect player.press(escape) == waiting and player.watch().contains("That throw decided it.")
 }
 
 test "h sets up the champion's throw, and counts once in a turn" {
   set_time_limit(120s)
-  var player = Player.at_menu()
+  var player = Player.new()
   screen = player.press("\r")
   expect footer(screen)[2] == "enter throw  h hint  ? rules  q quit"
   expect fields(screen, "hints").is_empty()
@@ -704,7 +588,7 @@ fn last_turn_with_cards(contest: Contest, count: Int) -> Place {
 
 test "a hint is the champion's, whichever rival is being played" {
   set_time_limit(120s)
-  var player = Player.at_menu()
+  var player = Player.new()
   _ = player.press("{each(up, down)}\rh")
   end = player.app.contest.end
   expect player.app.plan == Throw { ..straight(7, 4), start: at(1, 7) }
@@ -712,14 +596,14 @@ test "a hint is the champion's, whichever rival is being played" {
 }
 
 test "h does nothing unless it's the player's turn" {
-  var player = Player.at_menu()
+  var player = Player.new()
   for keys in ["", "\r4\r", " ", " "] {
     screen = player.press(keys)
     expect player.press("h") == screen and not screen.contains("h hint")
   }
 
   player = Player.after_win()
-  expect player.press("") == player.press("h") and player.press(" ") == player.press("h")
+  expect player.screen() == player.press("h") and player.press(" ") == player.press("h")
 }
 
 test "looking back, h shows the champion's choice in place of the player's, and counts nothing" {
@@ -797,7 +681,7 @@ test "taking back begins a new turn, which has no hint yet" {
 
 test "asking again gives the same hint and counts nothing, even if the throw has been changed" {
   set_time_limit(120s)
-  var player = Player.at_menu()
+  var player = Player.new()
   expect player.press("\r{"h".repeat(200)}?").contains("Glancing")
   hinted = player.press("?")
   expect footer(hinted)[0] == "Hint: roll the 4." and fields(hinted, "hints") == ["1"]
@@ -839,12 +723,12 @@ fn Player.follow_hints(edit self) -> Text {
     _ = @press(if side is :you { "h\r " } else { "  " })
   }
 
-  @press("")
+  @screen()
 }
 
 test "the look back crosses ends, and throws can be taken back from an earlier one" {
   set_time_limit(120s)
-  var player = Player.at_menu()
+  var player = Player.new()
   first_screen = player.press("\r")
   expect player.follow_hints().contains("You take the end.")
   expect player.press("b").contains("End 1, throw 12 of 12.")
@@ -874,14 +758,13 @@ test "the look back crosses ends, and throws can be taken back from an earlier o
 
 // A player who has just beaten the regular by following every hint.
 fn Player.after_hinted_win() -> Player {
-  var player = Player.at_menu()
-  _ = player.press("\r")
+  var player = Player.against(:regular)
   for keys in ["n", "n", ""] {
     _ = player.follow_hints()
     _ = player.press(keys)
   }
 
-  screen = player.press("")
+  screen = player.screen()
   expect screen.contains("You win the match, 8 to 0!") and screen.contains("· end 3 ·")
   expect fields(screen, "hints") == ["18"]
   player
@@ -895,7 +778,7 @@ test "a won match can be looked back on during its replay, and q then quits at o
   expect footer(player.press("b"))[..2]
     == ["You rolled a 5 into another of yours. You hold 3 points.", "End 3, throw 12 of 12."]
   player.session.advance(10s)
-  _ = player.press("")
+  _ = player.screen()
   expect player.press(escape) == replaying
   _ = player.press("b{up}q")
   expect player.session.has_quit()
@@ -923,7 +806,7 @@ test "taking back the last throw puts a won match under way again" {
 
 fn Player.start_end_against(edit self, level: Level) {
   expect @app.is_between_ends()
-  while @app.level != level { _ = @press(down) }
+  @choose_rival(level)
   _ = @press("n")
 }
 
@@ -932,7 +815,7 @@ test "taking back restores all but the counts, and the same throws then give the
   seed: u32,
 ) {
   set_time_limit(120s)
-  var player = Player.new(), rng = random.new(seed), saved = List<(Int, App)>()
+  var player = Player.against(:novice), rng = random.new(seed), saved = List<(Int, App)>()
   var thrown = 0
   stop = rng.between(2, 40)
   while player.app.is_match_under_way() and (thrown < stop or player.app.is_turn_of(:rival)) {
@@ -974,22 +857,22 @@ test "taking back restores all but the counts, and the same throws then give the
 
 test "at each throw of a lost match, the champion's choice and the question fit on the screen" {
   set_time_limit(120s)
-  var player = Player.new()
+  var player = Player.against(:novice)
   while player.finish_end().contains("next end") { _ = player.press("n") }
   player.app.hint_count = 1000
   player.app.retry_count = 1000
   before = copy player.app
   _ = player.press("b")
   for _ in player.app.contest.throw_places() {
-    is_yours = player.press("").contains("You rolled") or player.press("").contains("You lobbed")
-    position = footer(player.press(""))[1]
+    is_yours = player.screen().contains("You rolled") or player.screen().contains("You lobbed")
+    position = footer(player.screen())[1]
     for keys in ["h", "\r", "n"] {
       screen = player.press(keys)
       expect screen.contains("The champion would have") == is_yours
       expect screen.contains("q quit") and not screen.contains("…")
     }
 
-    expect footer(player.press(""))[1] == position
+    expect footer(player.screen())[1] == position
     _ = player.press(left)
   }
 
@@ -999,22 +882,18 @@ test "at each throw of a lost match, the champion's choice and the question fit 
 
 // A player who has just taken the first end from the regular, by following every hint.
 fn Player.after_hinted_end() -> Player {
-  var player = Player.at_menu()
-  _ = player.press("\r")
+  var player = Player.against(:regular)
   screen = player.follow_hints()
   expect screen.contains("You take the end.") and fields(screen, "score") == ["2", "0"]
   player
 }
-
-// The rival that the sidebar names.
-fn rival_on(screen: Str) -> Text { fields(screen, "○ Rival:").join(" and ") }
 
 fn lists_rival_keys(screen: Str) -> Bool { fields(screen, "↑ ↓").has("change the rival") }
 
 test "between ends, Up and Down go round the rivals, and change nothing else" {
   set_time_limit(120s)
   var player = Player.after_hinted_end()
-  noted = player.press("")
+  noted = player.screen()
   expect rival_on(noted) == "Regular" and lists_rival_keys(noted) and not noted.contains("…")
   expect fields(noted, "hints") == ["6"] and fields(noted, "retries").is_empty()
   expect player.press(left) == noted and player.press(right) == noted
@@ -1058,13 +937,12 @@ fn Player.drift_up(edit self) -> Text {
     _ = @press(if side is :you { "{up}\r " } else { "  " })
   }
 
-  @press("")
+  @screen()
 }
 
 // A player who has just lost the first end to the regular, by 6 to 0.
 fn Player.after_lost_end() -> Player {
-  var player = Player.at_menu()
-  _ = player.press("\r")
+  var player = Player.against(:regular)
   screen = player.drift_up()
   expect screen.contains("The rival takes the end.") and fields(screen, "score") == ["0", "6"]
   player
@@ -1089,26 +967,26 @@ test "the rival can't be changed once the match is won, and the next menu starts
     expect player.press(up) == screen and not lists_rival_keys(screen)
   }
 
-  expect player.press("").contains("Replay of the decisive throw")
+  expect player.screen().contains("Replay of the decisive throw")
   menu = player.press("n")
   expect menu.contains("▸ Champion") and menu.contains("Ground 2")
 }
 
 test "the rival can't be changed during an end" {
-  var player = Player.at_menu()
+  var player = Player.new()
   for keys in ["\r", up, "\r", up, " ", up] {
     screen = player.press(keys)
     expect rival_on(screen) == "Regular" and not lists_rival_keys(screen)
   }
 
-  expect player.press("").contains("The rival is thinking…") and player.app.plan.start == at(0, 3)
+  expect player.screen().contains("The rival is thinking…") and player.app.plan.start == at(0, 3)
   expect rival_on(player.finish_end()) == "Regular"
 }
 
 test "the rival can't be changed behind the rules or the question about quitting" {
   set_time_limit(120s)
   var player = Player.after_hinted_end()
-  noted = player.press("")
+  noted = player.screen()
   _ = player.press("?{up}{escape}")
   expect player.press("q{up}n") == noted and rival_on(noted) == "Regular"
 }
@@ -1129,7 +1007,7 @@ test "the look back names the rival that played each end, and keeps the choice f
 
 test "taking back a throw from before a change of rival undoes the change" {
   var player = Player.after_lost_end()
-  finished = player.press("")
+  finished = player.screen()
   end = copy player.app.contest.end
   _ = player.press(up + each("", "n"))
   expect rival_on(player.watch()) == "Novice"

@@ -3,21 +3,11 @@ import ./contest { Place }
 import ./grid { Square }
 import ./motion
 import ./play/keys { down, escape, left, right, up }
-import ./play/player { Player }
+import ./play/player { Player, Tactic }
 import ./play/reading { facts, fields, footer, quit_question, rival_on }
 import ./rival { Level }
 import ./sketch { at, lines_of, seen_on, straight, without_rough }
 import ./throw { Direction, Throw }
-
-// Plays the end out from whichever starting square is free.
-fn Player.finish_end(edit self) -> Text {
-  while @watch().contains("enter throw") {
-    @app.plan.start = @app.contest.end.throws(:you)[0].start
-    _ = @press("\r")
-  }
-
-  @watch()
-}
 
 test "the player chooses a rival and a ground" {
   var player = Player.new()
@@ -93,7 +83,7 @@ test "keys that are pressed out of turn throw nothing" {
 
 test "n starts the next end once the last ball is at rest" {
   var player = Player.against(:novice)
-  expect player.finish_end().contains("The rival takes the end.")
+  expect player.play_end(:from_first_free_square, :watching).contains("The rival takes the end.")
   expect player.press(" \r").contains("end 1")
   expect player.press("n").contains("end 2")
   expect player.app.plan == Player.against(:novice).app.plan
@@ -219,10 +209,10 @@ test "a throw does what its preview showed" (choices: [u16; 3]) {
 }
 
 test "the match ends with a replay of the decisive throw" {
-  var player = Player.against(:novice), screen = player.finish_end()
+  var player = Player.against(:novice), screen = player.play_end(:from_first_free_square, :watching)
   while screen.contains("next end") {
     _ = player.press("n")
-    screen = player.finish_end()
+    screen = player.play_end(:from_first_free_square, :watching)
   }
 
   expect screen.contains("That throw decided it. The rival wins the match")
@@ -365,7 +355,7 @@ test "a rolling ball and the rival wait while the question is up" {
 
 test "the n that answers the question doesn't start the next end" {
   var player = Player.against(:regular)
-  finished = player.finish_end()
+  finished = player.play_end(:from_first_free_square, :watching)
   expect finished.contains("end 1") and finished.contains("The rival takes the end.")
   expect player.press("qn") == finished
   expect player.press("n").contains("end 2")
@@ -392,7 +382,7 @@ test "q asks on every screen of a match until one shows the winner, and staying 
       player.session.advance(delay)
       screen = player.screen()
     } else if player.app.is_turn_of(:you) {
-      player.app.plan.start = player.app.contest.end.throws(:you)[0].start
+      player.set_up(:from_first_free_square)
       screen = player.press("\r")
     } else {
       screen = player.press("n")
@@ -511,11 +501,9 @@ test "the look back repeats each throw of a match as it was shown, and changes n
   var player = Player.against(:novice), seen = List<List<Text>>()
   while player.app.is_match_under_way() {
     if player.app.contest.is_end_over() { _ = player.press("n") }
-    if player.app.is_turn_of(:you) {
-      player.app.plan.start = player.app.contest.end.throws(:you)[0].start
-    }
+    if player.app.is_turn_of(:you) { player.set_up(:from_first_free_square) }
 
-    seen.push(facts(player.press(if player.app.is_turn_of(:you) { "\r " } else { "  " })))
+    seen.push(facts(player.skip_next_throw()))
   }
 
   before = copy player.app
@@ -717,20 +705,11 @@ test "a hint is for this turn, and not for the last one or one that was taken ba
   expect fields(again, "hints") == ["3"] and fields(again, "retries") == ["1"]
 }
 
-// Plays the end out by the hints, and returns the screen as the last ball comes to rest.
-fn Player.follow_hints(edit self) -> Text {
-  while @app.contest.end.thrower() is some(side) {
-    _ = @press(if side is :you { "h\r " } else { "  " })
-  }
-
-  @screen()
-}
-
 test "the look back crosses ends, and throws can be taken back from an earlier one" {
   set_time_limit(120s)
   var player = Player.new()
   first_screen = player.press("\r")
-  expect player.follow_hints().contains("You take the end.")
+  expect player.play_end(:by_hints).contains("You take the end.")
   expect player.press("b").contains("End 1, throw 12 of 12.")
   last = player.press("bnb")
   expect last.contains("End 1, throw 12 of 12.") and seen_on(last)[7].find('o') == 10
@@ -754,20 +733,6 @@ test "the look back crosses ends, and throws can be taken back from an earlier o
   expect again.contains("· end 1 ·") and fields(again, "score") == ["0", "0"]
   expect fields(again, "hints") == ["7"] and fields(again, "retries") == ["1"]
   expect fields(player.press("h"), "hints") == ["8"]
-}
-
-// A player who has just beaten the regular by following every hint.
-fn Player.after_hinted_win() -> Player {
-  var player = Player.against(:regular)
-  for keys in ["n", "n", ""] {
-    _ = player.follow_hints()
-    _ = player.press(keys)
-  }
-
-  screen = player.screen()
-  expect screen.contains("You win the match, 8 to 0!") and screen.contains("· end 3 ·")
-  expect fields(screen, "hints") == ["18"]
-  player
 }
 
 test "a won match can be looked back on during its replay, and q then quits at once" {
@@ -825,7 +790,7 @@ test "taking back restores all but the counts, and the same throws then give the
       saved.push((thrown, player.app))
     }
 
-    _ = player.press(if player.app.is_turn_of(:you) { "\r " } else { "  " })
+    _ = player.skip_next_throw()
     thrown += 1
   }
 
@@ -858,7 +823,10 @@ test "taking back restores all but the counts, and the same throws then give the
 test "at each throw of a lost match, the champion's choice and the question fit on the screen" {
   set_time_limit(120s)
   var player = Player.against(:novice)
-  while player.finish_end().contains("next end") { _ = player.press("n") }
+  while player.play_end(:from_first_free_square, :watching).contains("next end") {
+    _ = player.press("n")
+  }
+
   player.app.hint_count = 1000
   player.app.retry_count = 1000
   before = copy player.app
@@ -880,19 +848,22 @@ test "at each throw of a lost match, the champion's choice and the question fit 
   expect player.app == before
 }
 
-// A player who has just taken the first end from the regular, by following every hint.
-fn Player.after_hinted_end() -> Player {
-  var player = Player.against(:regular)
-  screen = player.follow_hints()
-  expect screen.contains("You take the end.") and fields(screen, "score") == ["2", "0"]
-  player
-}
-
 fn lists_rival_keys(screen: Str) -> Bool { fields(screen, "↑ ↓").has("change the rival") }
+
+test "hints take the first end from the regular, and drifting up loses it" {
+  set_time_limit(120s)
+  (tactic, result, score) = each(
+    (Tactic.by_hints, "You take the end.", "2 to 0"),
+    (Tactic.drifting_up, "The rival takes the end.", "0 to 6"),
+  )
+
+  var player = Player.after_first_end(tactic)
+  expect player.screen().contains(result) and fields(player.screen(), "score").join(" to ") == score
+}
 
 test "between ends, Up and Down go round the rivals, and change nothing else" {
   set_time_limit(120s)
-  var player = Player.after_hinted_end()
+  var player = Player.after_first_end(:by_hints)
   noted = player.screen()
   expect rival_on(noted) == "Regular" and lists_rival_keys(noted) and not noted.contains("…")
   expect fields(noted, "hints") == ["6"] and fields(noted, "retries").is_empty()
@@ -908,7 +879,7 @@ test "between ends, Up and Down go round the rivals, and change nothing else" {
 
 test "the novice takes over the score, and plays every later end" {
   set_time_limit(120s)
-  var player = Player.after_hinted_end()
+  var player = Player.after_first_end(:by_hints)
   opening = player.press("{up}n")
   expect opening.contains("· end 2 ·") and fields(opening, "score") == ["2", "0"]
   expect seen_on(opening)[4][7] == 'o' and footer(opening)[0] == "You open this end."
@@ -916,41 +887,24 @@ test "the novice takes over the score, and plays every later end" {
   reply = player.press("  ")
   expect reply.contains("The rival rolled a 6") and seen_on(reply)[4][6] == 'R'
 
-  expect fields(player.follow_hints(), "score") == ["4", "0"]
+  expect fields(player.play_end(:by_hints), "score") == ["4", "0"]
   _ = player.press("n")
-  screen = player.follow_hints()
+  screen = player.play_end(:by_hints)
   expect fields(screen, "score") == ["6", "0"] and rival_on(screen) == "Novice"
 }
 
 test "the champion takes over, and answers in its own way" {
   set_time_limit(120s)
-  var player = Player.after_hinted_end()
+  var player = Player.after_first_end(:by_hints)
   expect rival_on(player.press("{down}nh\r")) == "Champion"
   reply = player.press("   ")
   expect reply.contains("The rival rolled a 5")
   expect seen_on(reply)[3][6] == 'R' and seen_on(reply)[2][6] == 'Y'
 }
 
-// Plays the end out with Up and Enter, and returns the screen as the last ball comes to rest.
-fn Player.drift_up(edit self) -> Text {
-  while @app.contest.end.thrower() is some(side) {
-    _ = @press(if side is :you { "{up}\r " } else { "  " })
-  }
-
-  @screen()
-}
-
-// A player who has just lost the first end to the regular, by 6 to 0.
-fn Player.after_lost_end() -> Player {
-  var player = Player.against(:regular)
-  screen = player.drift_up()
-  expect screen.contains("The rival takes the end.") and fields(screen, "score") == ["0", "6"]
-  player
-}
-
 test "a rival that takes over opens the end if the rival was due to" {
   set_time_limit(120s)
-  var player = Player.after_lost_end()
+  var player = Player.after_first_end(:drifting_up)
   (keys, card, row) = each((down, 5, 2), ("", 6, 4))
   expect player.press("{keys}n").contains("The rival opens this end.")
   screen = player.press("  ")
@@ -959,9 +913,9 @@ test "a rival that takes over opens the end if the rival was due to" {
 
 test "the rival can't be changed once the match is won, and the next menu starts on it" {
   set_time_limit(120s)
-  var player = Player.after_lost_end()
+  var player = Player.after_first_end(:drifting_up)
   _ = player.press("{down}n")
-  expect player.drift_up().contains("The rival wins the match, 12 to 0!")
+  expect player.play_end(:drifting_up).contains("The rival wins the match, 12 to 0!")
   for keys in ["", " "] {
     screen = player.press(keys)
     expect player.press(up) == screen and not lists_rival_keys(screen)
@@ -980,19 +934,19 @@ test "the rival can't be changed during an end" {
   }
 
   expect player.screen().contains("The rival is thinking…") and player.app.plan.start == at(0, 3)
-  expect rival_on(player.finish_end()) == "Regular"
+  expect rival_on(player.play_end(:from_first_free_square, :watching)) == "Regular"
 }
 
 test "the rival can't be changed behind the rules or the question about quitting" {
   set_time_limit(120s)
-  var player = Player.after_hinted_end()
+  var player = Player.after_first_end(:by_hints)
   noted = player.screen()
   _ = player.press("?{up}{escape}")
   expect player.press("q{up}n") == noted and rival_on(noted) == "Regular"
 }
 
 test "the look back names the rival that played each end, and keeps the choice for the next" {
-  var player = Player.after_lost_end()
+  var player = Player.after_first_end(:drifting_up)
   waiting = player.press(up)
   looking = player.press("b")
   expect rival_on(looking) == "Regular" and not lists_rival_keys(looking)
@@ -1006,7 +960,7 @@ test "the look back names the rival that played each end, and keeps the choice f
 }
 
 test "taking back a throw from before a change of rival undoes the change" {
-  var player = Player.after_lost_end()
+  var player = Player.after_first_end(:drifting_up)
   finished = player.screen()
   end = copy player.app.contest.end
   _ = player.press(up + each("", "n"))
@@ -1014,13 +968,13 @@ test "taking back a throw from before a change of rival undoes the change" {
 
   expect rival_on(player.press("b{left.repeat(12)}\ry")) == "Regular"
   _ = player.press(down)
-  screen = player.drift_up()
+  screen = player.play_end(:drifting_up)
   expect player.app.contest.end == end and facts(screen) == facts(finished)
   expect rival_on(screen) == "Regular" and rival_on(player.press("n")) == "Regular"
 }
 
 test "taking back a throw from after a change of rival keeps the change" {
-  var player = Player.after_lost_end()
+  var player = Player.after_first_end(:drifting_up)
   _ = player.press("{up}n")
   _ = player.watch()
   _ = player.press("\r")
@@ -1032,7 +986,7 @@ test "taking back a throw from after a change of rival keeps the change" {
 
 test "declining to take throws back keeps the rival that was chosen for the next end" {
   set_time_limit(120s)
-  var player = Player.after_hinted_end()
+  var player = Player.after_first_end(:by_hints)
   waiting = player.press(up)
   before = copy player.app
   expect player.press("b\r").contains("Take back 1 throw")
@@ -1046,7 +1000,7 @@ test "declining to take throws back keeps the rival that was chosen for the next
 
 test "the throw that's taken back is the one on the screen, with or without the champion's choice" {
   set_time_limit(120s)
-  var player = Player.after_hinted_end()
+  var player = Player.after_first_end(:by_hints)
   _ = player.press("n\r")
   _ = player.watch()
   (keys, story) = each(

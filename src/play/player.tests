@@ -8,7 +8,7 @@ import ../rival { Level }
 import ../sketch { at }
 import ../view
 import ./keys { down, right, up }
-import ./reading { quit_question }
+import ./reading { fields, quit_question }
 
 pub data Player { app: App, session: ui.Session }
 
@@ -56,6 +56,46 @@ pub fn Player.choose_rival(edit self, level: Level) {
   while @app.level != level { _ = @press(down) }
 }
 
+// How the player sets up each throw of an end.
+pub type Tactic =
+  | by_hints                // h
+  | drifting_up             // Up, which loses heavily
+  | from_first_free_square  // It needs no planning, and a ball can't block it.
+
+pub fn Player.set_up(edit self, tactic: Tactic) {
+  match tactic {
+    :by_hints => _ = @press("h")
+    :drifting_up => _ = @press(up)
+    :from_first_free_square => @app.plan.start = @app.contest.end.throws(:you)[0].start
+  }
+}
+
+// Has whichever side is due make its throw, and returns the screen with the balls at rest.
+pub fn Player.skip_next_throw(edit self) -> Text {
+  @press(if @app.is_turn_of(:you) { "\r " } else { "  " })
+}
+
+// Whether the player presses Space or lets time pass. Watching goes on to the end of any replay.
+pub type Pace = skipping | watching
+
+// Plays the end out, and returns the screen that follows it.
+pub fn Player.play_end(edit self, tactic: Tactic, pace: Pace = :skipping) -> Text {
+  while @get_to_turn(pace).contains("enter throw") {
+    @set_up(tactic)
+    _ = @press("\r")
+  }
+
+  @screen()
+}
+
+// Returns the screen at the player's next turn, or once the end is over.
+fn Player.get_to_turn(edit self, pace: Pace) -> Text {
+  if pace is :watching { return @watch() }
+  if @app.stage is :throwing(_, _) { _ = @press(" ") }
+  while @app.is_turn_of(:rival) { _ = @skip_next_throw() }
+  @screen()
+}
+
 // A player who is about to make the first throw of a match on ground 1.
 pub fn Player.against(level: Level) -> Player {
   var player = Player.new()
@@ -88,6 +128,28 @@ pub fn Player.before_wedge() -> Player {
   }
 
   _ = player.press("{up.repeat(6)}{right}dd8")
+  player
+}
+
+// A player who has played one end against the regular. Hints take it by 2 to 0, and drifting up
+// loses it by 6 to 0.
+pub fn Player.after_first_end(tactic: Tactic) -> Player {
+  var player = Player.against(:regular)
+  _ = player.play_end(tactic)
+  player
+}
+
+// A player who has just beaten the regular by following every hint.
+pub fn Player.after_hinted_win() -> Player {
+  var player = Player.after_first_end(:by_hints)
+  while player.app.is_between_ends() {
+    _ = player.press("n")
+    _ = player.play_end(:by_hints)
+  }
+
+  screen = player.screen()
+  expect screen.contains("You win the match, 8 to 0!") and screen.contains("· end 3 ·")
+  expect fields(screen, "hints") == ["18"]
   player
 }
 

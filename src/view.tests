@@ -2,7 +2,9 @@ import random
 import ./contest { Place }
 import ./grid { Square }
 import ./motion
-import ./play/keys { down, escape, left, right, up }
+import ./play/keys {
+  down, enter, escape, left, right, skip_ball, skip_pause, skip_rival, space, step_replay, up,
+}
 import ./play/player { Player, Tactic }
 import ./play/reading { facts, fields, footer, quit_question, rival_on }
 import ./rival { Level }
@@ -14,7 +16,7 @@ test "the player chooses a rival and a ground" {
   expect player.screen().contains("▸ Regular") and player.screen().contains("Ground 1")
   expect player.press(left).contains("Ground 99")
   expect player.press("{right}{right}{down}{down}{up}").contains("The champion plans")
-  screen = player.press("\r")
+  screen = player.press(enter)
   expect screen.contains("ground 2") and screen.contains("Rival: Champion")
 }
 
@@ -23,9 +25,9 @@ test "the rival plays at the level that was chosen" {
   var replies = List<Throw>()
   for (keys, level) in [(up, Level.novice), ("", Level.regular), (down, Level.champion)] {
     var player = Player.new()
-    _ = player.press("{keys}\r9\r ")
+    _ = player.press("{keys}{enter}9{enter}{skip_ball}")
     before = copy player.app.contest.end
-    _ = player.press("  ")
+    _ = player.press(skip_rival)
     reply = player.app.contest.end.turns[1].throw
     expect reply == rival.choose(before, :rival, level)
     replies.push_unique(reply)
@@ -65,9 +67,9 @@ test "the start stays on the starting squares" {
 
 test "a throw is shown before it counts, and then the rival replies" {
   var player = Player.against(:novice)
-  expect player.press("4\r").contains("Your ball sets off with a force of 4.")
+  expect player.press("4{enter}").contains("Your ball sets off with a force of 4.")
   expect player.app.contest.end.turns.is_empty()
-  expect player.press(" ").contains("You rolled a 4. You hold 1 point.")
+  expect player.press(skip_ball).contains("You rolled a 4. You hold 1 point.")
   expect player.watch().contains("The rival rolled")
 
   // The 4 is spent.
@@ -77,14 +79,14 @@ test "a throw is shown before it counts, and then the rival replies" {
 
 test "keys that are pressed out of turn throw nothing" {
   var player = Player.against(:novice)
-  _ = player.press("\r\r9\r \r\r")
+  _ = player.press("{enter}{enter}9{enter}{skip_ball}{enter}{enter}")
   expect player.app.contest.end.turns.size == 1 and player.app.is_turn_of(:rival)
 }
 
 test "n starts the next end once the last ball is at rest" {
   var player = Player.against(:novice)
   expect player.play_end(:from_first_free_square, :watching).contains("The rival takes the end.")
-  expect player.press(" \r").contains("end 1")
+  expect player.press(space + enter).contains("end 1")
   expect player.press("n").contains("end 2")
   expect player.app.plan == Player.against(:novice).app.plan
 }
@@ -104,7 +106,7 @@ test "a throw is drawn a square at a time, and the caption keeps up with its hit
   var player = Player.with_jack(6, 4)
   player.app.contest.play(:you, straight(0, 9))
   player.app.contest.play(:rival, straight(4, 4))
-  _ = player.press("\r")
+  _ = player.press(enter)
   screens = player.watch_film()
   expect screens.map(screen => seen_on(screen)[4]) == [
     "Y...R.o.....",
@@ -132,7 +134,7 @@ test "a throw says what its wedge loses, as its preview did" {
   var player = Player.before_wedge()
   said = "Your ball wedges between two balls, which get 1 each, and 1 is lost."
   expect player.press("9{left}{up}8l").contains(said)
-  _ = player.press("\r")
+  _ = player.press(enter)
   expect player.watch_film().any(screen => screen.contains(said))
 
   seen = seen_on(player.screen())
@@ -141,25 +143,25 @@ test "a throw says what its wedge loses, as its preview did" {
 
 test "a throw that ends in a wedge says that its last 1 is lost" {
   var player = Player.before_wedge()
-  _ = player.press("\r")
+  _ = player.press(enter)
   expect player.watch_film().last() is some(screen) and screen.contains("its last 1 is lost.")
 }
 
 test "a starting square that's taken can't be thrown from" {
   var player = Player.with_jack(0, 4)
-  expect player.press("\r").contains("A ball is on that starting square.")
+  expect player.press(enter).contains("A ball is on that starting square.")
   expect player.app.is_turn_of(:you)
 }
 
 // On the first ground, a 4 sticks in the rough at (2, 4), so a roll from (1, 4) strikes it at once.
 test "a ball that stays on its starting square is in the preview, and on the pitch afterwards" {
   var player = Player.against(:novice)
-  _ = player.press("4\r")
+  _ = player.press("4{enter}")
   _ = player.watch()
   expect seen_on(player.press("{right}v"))[4] == ".Y#.Y#......"
   expect player.screen().contains("╰5→╯")
 
-  _ = player.press("\r")
+  _ = player.press(enter)
   screen = player.watch()
   expect screen.contains("A ball is on that starting square.") and screen.contains("╰××╯")
   expect seen_on(screen)[4] == ".Y##Y#......"
@@ -203,7 +205,7 @@ test "a throw does what its preview showed" (choices: [u16; 3]) {
     throws = player.app.contest.end.throws(:you)
     player.app.plan = throws[choice % throws.size]
     scenes = player.app.preview() else panic("there's no preview")
-    _ = player.press("\r ")
+    _ = player.press(enter + skip_ball)
     expect player.app.contest.end.pitch == scenes.last()?.pitch
   }
 }
@@ -226,7 +228,7 @@ test "the match ends with a replay of the decisive throw" {
   expect player.app.playback()?.current().pitch == turn.before
 
   expect player.press("n").contains("Ground 2") and player.screen().contains("▸ Novice")
-  expect player.press("\r").count("score     0") == 2
+  expect player.press(enter).count("score     0") == 2
 }
 
 test "the replay slowly draws each scene of the decisive throw, and then the result" {
@@ -237,7 +239,7 @@ test "the replay slowly draws each scene of the decisive throw, and then the res
   result = "You win the match, {contest.score(:you)} to {contest.score(:rival)}!"
   expect player.screen().contains(result)
 
-  _ = player.press(" ")
+  _ = player.press(skip_pause)
   for index, scene in scenes {
     screen = player.screen()
     if not scene.is_airborne() {
@@ -273,7 +275,7 @@ test "a replay that ends in a wedge says that its last 1 is lost, and then gives
 
 test "the rules fit on the screen, and the match waits behind them" {
   var player = Player.against(:novice)
-  _ = player.press("\r?")
+  _ = player.press("{enter}?")
   screen = player.watch()
   expect screen.contains("Cards") and screen.contains("wins.") and not screen.contains("…")
   expect player.press("?").contains("Your ball sets off")
@@ -292,7 +294,7 @@ test "the rules say where the force goes in a glancing hit and in a wedge" {
 test "a terminal that's too small is told so, and q and y still quit" {
   var player = Player.against(:novice)
   player.session.resize(each((79, 24), (80, 23)))
-  expect player.press("\r").contains("at least 80 by 24") and player.app.is_turn_of(:you)
+  expect player.press(enter).contains("at least 80 by 24") and player.app.is_turn_of(:you)
   expect player.press("q").contains(quit_question) and not player.session.has_quit()
   _ = player.press("y")
   expect player.session.has_quit()
@@ -308,18 +310,18 @@ test "q quits at once before a match starts" {
 
 test "q quits at once when a match is won, before, during or after its replay" {
   var player = Player.after_win()
-  _ = player.press(each("q", " q", " nq"))
+  _ = player.press(each("q", "{skip_pause}q", "{skip_pause}nq"))
   expect player.session.has_quit()
 }
 
 test "q asks before it quits a match, and only an answer does anything" {
   var player = Player.new()
-  asking = player.press("\rq")
+  asking = player.press("{enter}q")
   expect asking.trim().lines().map(line => line.trim())
     == [quit_question, "y quit  n stay  escape stay"]
 
   before = copy player.app
-  for key in ["q", "\r", " ", "9", "d", "l", "v", "r", "?", up, down, left, right] {
+  for key in ["q", enter, space, "9", "d", "l", "v", "r", "?", up, down, left, right] {
     expect player.press(key) == asking and player.app == before and not player.session.has_quit()
   }
 
@@ -329,7 +331,7 @@ test "q asks before it quits a match, and only an answer does anything" {
 
 test "Escape goes back to the throw that was being set up, or to the rules" {
   var player = Player.new()
-  planning = player.press("\r{down}d8lv")
+  planning = player.press("{enter}{down}d8lv")
   expect player.press("q{up}4").contains(quit_question)
   expect player.press(escape) == planning
 
@@ -340,7 +342,7 @@ test "Escape goes back to the throw that was being set up, or to the rules" {
 
 test "a rolling ball and the rival wait while the question is up" {
   var player = Player.new()
-  _ = player.press("\r4\r")
+  _ = player.press("{enter}4{enter}")
   player.session.advance(key_scene_time)
   rolling = player.screen()
   expect seen_on(rolling)[4].find('Y') == 1 and player.hesitate() == rolling
@@ -363,7 +365,7 @@ test "the n that answers the question doesn't start the next end" {
 
 test "the question outlasts a change of size" {
   var player = Player.new()
-  first_throw = player.press("\r")
+  first_throw = player.press(enter)
   player.session.resize((60, 20))
   expect player.press("q").contains(quit_question)
   player.session.resize((80, 24))
@@ -383,7 +385,7 @@ test "q asks on every screen of a match until one shows the winner, and staying 
       screen = player.screen()
     } else if player.app.is_turn_of(:you) {
       player.set_up(:from_first_free_square)
-      screen = player.press("\r")
+      screen = player.press(enter)
     } else {
       screen = player.press("n")
     }
@@ -397,7 +399,22 @@ test "no order of keys and pauses breaks the screen" (seed: u32) {
   var player = Player.new()
   _ = player.press(up)
   var rng = random.new(seed)
-  usual: List<Str> = ["\r", "\r", "\r", " ", " ", " ", left, right, "d", "l", "v", "4", "9", "?"]
+  usual: List<Str> = [
+    enter,
+    enter,
+    enter,
+    space,
+    space,
+    space,
+    left,
+    right,
+    "d",
+    "l",
+    "v",
+    "4",
+    "9",
+    "?",
+  ]
   keys = usual + ["r", "n", "b", "b", "y", up, down]
   for _ in 0..80 {
     screen = player.press(keys[rng.below(keys.size)])
@@ -410,23 +427,8 @@ test "on any screen of a match, no one key quits, and keys behind the question c
   seed: u32,
 ) {
   var player = Player.against(:novice), rng = random.new(seed)
-  strays: List<Str> = [
-    "\r",
-    "\r",
-    " ",
-    " ",
-    up,
-    right,
-    "d",
-    "l",
-    "v",
-    "4",
-    "9",
-    "?",
-    "r",
-    "b",
-    left,
-  ]
+  planning: List<Str> = [up, left, right, "d", "l", "v", "4", "9"]
+  strays = planning + [enter, enter, space, space, "?", "r", "b"]
   keys = strays + ["y", "n", escape]
   for _ in 0..30 {
     player.session.resize(if rng.below(5) == 0 { (60, 20) } else { (80, 24) })
@@ -444,12 +446,12 @@ test "on any screen of a match, no one key quits, and keys behind the question c
 
 test "b does nothing before the first throw, while a ball rolls or while the rival thinks" {
   var player = Player.new()
-  for keys in ["", "\r", "4\r", " ", " "] {
+  for keys in ["", enter, "4{enter}", skip_ball, skip_pause] {
     screen = player.press(keys)
     expect player.press("b") == screen and not screen.contains("look back")
   }
 
-  expect footer(player.press(" "))[2].contains("b look back")
+  expect footer(player.press(skip_ball))[2].contains("b look back")
 }
 
 test "b looks back at both sides' throws, and then goes back to the throw that was set up" {
@@ -462,7 +464,7 @@ test "b looks back at both sides' throws, and then goes back to the throw that w
     "escape back  b back  ? rules  q quit",
   ]
   expect latest.contains("← →") and latest.contains("↑ ↓") and not latest.contains("Your throw")
-  for key in [right, up, down, "h", "\r", " ", "d", "9", "l", "v", "n", "r", "y"] {
+  for key in [right, up, down, "h", enter, space, "d", "9", "l", "v", "n", "r", "y"] {
     expect player.press(key) == latest
   }
 
@@ -521,7 +523,7 @@ test "the look back repeats each throw of a match as it was shown, and changes n
 
 test "the replay, and the pause before it, wait behind the look back" {
   var player = Player.after_win()
-  waiting = player.press(each("", "   "))
+  waiting = player.press(each("", skip_pause + step_replay.repeat(2)))
   looking = player.press("b")
   player.session.advance(10s)
   expect looking.contains("throw 12 of 12.") and player.screen() == looking
@@ -531,7 +533,7 @@ test "the replay, and the pause before it, wait behind the look back" {
 test "h sets up the champion's throw, and counts once in a turn" {
   set_time_limit(120s)
   var player = Player.new()
-  screen = player.press("\r")
+  screen = player.press(enter)
   expect footer(screen)[2] == "enter throw  h hint  ? rules  q quit"
   expect fields(screen, "hints").is_empty()
 
@@ -544,7 +546,7 @@ test "h sets up the champion's throw, and counts once in a turn" {
   expect footer(player.press(up))[0] == "You open this end."
   expect player.press("hv") == hinted
 
-  expect not player.press("\r").contains("Hint:") and not player.watch().contains("Hint:")
+  expect not player.press(enter).contains("Hint:") and not player.watch().contains("Hint:")
   second = player.press("h")
   expect footer(second)[0] == "Hint: roll the 9." and fields(second, "hints") == ["2"]
   expect player.app.plan
@@ -577,7 +579,7 @@ fn last_turn_with_cards(contest: Contest, count: Int) -> Place {
 test "a hint is the champion's, whichever rival is being played" {
   set_time_limit(120s)
   var player = Player.new()
-  _ = player.press("{each(up, down)}\rh")
+  _ = player.press("{each(up, down)}{enter}h")
   end = player.app.contest.end
   expect player.app.plan == Throw { ..straight(7, 4), start: at(1, 7) }
   expect player.app.plan != rival.choose(end, :you, :regular)
@@ -585,13 +587,13 @@ test "a hint is the champion's, whichever rival is being played" {
 
 test "h does nothing unless it's the player's turn" {
   var player = Player.new()
-  for keys in ["", "\r4\r", " ", " "] {
+  for keys in ["", "{enter}4{enter}", skip_ball, skip_pause] {
     screen = player.press(keys)
     expect player.press("h") == screen and not screen.contains("h hint")
   }
 
   player = Player.after_win()
-  expect player.screen() == player.press("h") and player.press(" ") == player.press("h")
+  expect player.screen() == player.press("h") and player.press(skip_pause) == player.press("h")
 }
 
 test "looking back, h shows the champion's choice in place of the player's, and counts nothing" {
@@ -631,13 +633,13 @@ test "Enter asks before it takes throws back, and only an answer or q does anyth
   var player = Player.after_opening("4")
   looking = player.press("b{left}{each("", "h")}")
   expect footer(looking)[2].ends_with("enter try again  escape back  b back  ? rules  q quit")
-  asking = player.press("\r")
+  asking = player.press(enter)
   expect footer(asking)[1..] == [
     "Take back 2 throws, and play on from there?",
     "y take back  n cancel  escape cancel  q quit",
   ]
   expect not asking.contains("← →")
-  for key in ["\r", " ", right, left, up, down, "b", "h", "?", "r", "v", "9"] {
+  for key in [enter, space, right, left, up, down, "b", "h", "?", "r", "v", "9"] {
     expect player.press(key) == asking
   }
 
@@ -647,14 +649,14 @@ test "Enter asks before it takes throws back, and only an answer or q does anyth
 
 test "y takes the throws back, sets up the one that was really made, and the rival answers anew" {
   var player = Player.after_opening("4")
-  screen = player.press("b{left}\rnh\ry")
+  screen = player.press("b{left}{enter}nh{enter}y")
   expect seen_on(screen).all(row => not row.has('Y') and not row.has('R'))
   expect fields(screen, "cards") == ["4 5 6 7 8 9", "4 5 6 7 8 9"]
   expect footer(screen)[0] == "You open this end." and player.app.plan == straight(4, 4)
   expect fields(screen, "retries") == ["1"] and fields(screen, "hints").is_empty()
   expect player.press("b") == screen
 
-  _ = player.press("{down.repeat(3)}6\r")
+  _ = player.press("{down.repeat(3)}6{enter}")
   answered = player.watch()
   expect answered.contains("The rival lobbed a 6")
   expect seen_on(answered)[6].find('R') == 5 and seen_on(answered)[8].find('Y') == 5
@@ -662,7 +664,7 @@ test "y takes the throws back, sets up the one that was really made, and the riv
 
 test "taking back begins a new turn, which has no hint yet" {
   var player = Player.after_opening("4")
-  screen = player.press("hb{left}\ry")
+  screen = player.press("hb{left}{enter}y")
   expect footer(screen)[0] == "You open this end." and fields(screen, "hints") == ["1"]
   expect fields(player.press("hh"), "hints") == ["2"]
 }
@@ -670,7 +672,7 @@ test "taking back begins a new turn, which has no hint yet" {
 test "asking again gives the same hint and counts nothing, even if the throw has been changed" {
   set_time_limit(120s)
   var player = Player.new()
-  expect player.press("\r{"h".repeat(200)}?").contains("Glancing")
+  expect player.press("{enter}{"h".repeat(200)}?").contains("Glancing")
   hinted = player.press("?")
   expect footer(hinted)[0] == "Hint: roll the 4." and fields(hinted, "hints") == ["1"]
   expect player.app.plan == Throw { ..straight(7, 4), start: at(1, 7) }
@@ -699,7 +701,7 @@ test "a hint is for this turn, and not for the last one or one that was taken ba
   expect player.app.plan
     == Throw { start: at(1, 0), direction: :down, strength: 9, delivery: :roll }
 
-  again = player.press("b{left}\ryh")
+  again = player.press("b{left}{enter}yh")
   expect footer(again)[0] == "Hint: roll the 4."
   expect player.app.plan == Throw { ..straight(7, 4), start: at(1, 7) }
   expect fields(again, "hints") == ["3"] and fields(again, "retries") == ["1"]
@@ -708,7 +710,7 @@ test "a hint is for this turn, and not for the last one or one that was taken ba
 test "the look back crosses ends, and throws can be taken back from an earlier one" {
   set_time_limit(120s)
   var player = Player.new()
-  first_screen = player.press("\r")
+  first_screen = player.press(enter)
   expect player.play_end(:by_hints).contains("You take the end.")
   expect player.press("b").contains("End 1, throw 12 of 12.")
   last = player.press("bnb")
@@ -716,7 +718,7 @@ test "the look back crosses ends, and throws can be taken back from an earlier o
   expect fields(last, "score") == ["2", "0"] and fields(player.press(left), "score") == ["0", "0"]
 
   _ = player.press(escape)
-  _ = player.press("h\r")
+  _ = player.press("h{enter}")
   _ = player.watch()
   expect player.press("b").contains("End 2, throw 2 of 2.")
   first = player.press(up)
@@ -728,7 +730,7 @@ test "the look back crosses ends, and throws can be taken back from an earlier o
   expect seen_on(second)[4].find('o') == 7
   expect player.press(left).contains("End 1, throw 12 of 12.") and player.press(right) == second
 
-  expect player.press("{up}\r").contains("Take back 14 throws, and play on from there?")
+  expect player.press("{up}{enter}").contains("Take back 14 throws, and play on from there?")
   again = player.press("y")
   expect again.contains("· end 1 ·") and fields(again, "score") == ["0", "0"]
   expect fields(again, "hints") == ["7"] and fields(again, "retries") == ["1"]
@@ -738,7 +740,7 @@ test "the look back crosses ends, and throws can be taken back from an earlier o
 test "a won match can be looked back on during its replay, and q then quits at once" {
   set_time_limit(120s)
   var player = Player.after_hinted_win()
-  replaying = player.press("   ")
+  replaying = player.press(skip_pause + step_replay.repeat(2))
   expect replaying.contains("Replay of the decisive throw")
   expect footer(player.press("b"))[..2]
     == ["You rolled a 5 into another of yours. You hold 3 points.", "End 3, throw 12 of 12."]
@@ -752,19 +754,19 @@ test "a won match can be looked back on during its replay, and q then quits at o
 test "taking back the last throw puts a won match under way again" {
   set_time_limit(120s)
   var player = Player.after_hinted_win()
-  expect player.press("b\r").contains("Take back 1 throw, and play on from there?")
+  expect player.press("b{enter}").contains("Take back 1 throw, and play on from there?")
   screen = player.press("y")
   expect fields(screen, "score") == ["5", "0"] and fields(screen, "cards")[0] == "· 5 · · · ·"
   expect footer(screen)[0] == "You rolled a 7 into another of yours. You hold 2 points."
   expect player.hesitate() == screen
 
-  _ = player.press("\r")
+  _ = player.press(enter)
   won = player.watch()
   expect won.contains("That throw decided it. You win the match, 8 to 0!")
   expect footer(won)[0].starts_with("You rolled a 7")
   expect fields(won, "hints") == ["18"] and fields(won, "retries") == ["1"]
 
-  fresh = player.press("n\r")
+  fresh = player.press("n{enter}")
   expect not fresh.contains("hints") and not fresh.contains("retries")
   expect player.press("b") == fresh
 }
@@ -799,7 +801,7 @@ test "taking back restores all but the counts, and the same throws then give the
   chosen = rng.below(saved.size)
   (earlier, then) = saved[chosen]
   count = thrown - earlier
-  expect player.press("b{left.repeat(count - 1)}\r").contains("Take back {count} throw")
+  expect player.press("b{left.repeat(count - 1)}{enter}").contains("Take back {count} throw")
   _ = player.press("y")
   expect player.app == App { ..then, retry_count: 1 }
 
@@ -807,7 +809,7 @@ test "taking back restores all but the counts, and the same throws then give the
     while not player.watch().contains("enter throw") { player.start_end_against(later.level) }
     player.app.plan = later.plan
     expect player.app == App { ..later, retry_count: 1 }
-    _ = player.press("\r ")
+    _ = player.press(enter + skip_ball)
   }
 
   // The first run may have stopped after the rival opened another end.
@@ -834,7 +836,7 @@ test "at each throw of a lost match, the champion's choice and the question fit 
   for _ in player.app.contest.throw_places() {
     is_yours = player.screen().contains("You rolled") or player.screen().contains("You lobbed")
     position = footer(player.screen())[1]
-    for keys in ["h", "\r", "n"] {
+    for keys in ["h", enter, "n"] {
       screen = player.press(keys)
       expect screen.contains("The champion would have") == is_yours
       expect screen.contains("q quit") and not screen.contains("…")
@@ -872,7 +874,7 @@ test "between ends, Up and Down go round the rivals, and change nothing else" {
   expect player.press(up) == noted.replace("Rival: Regular", "Rival: Champion")
   expect player.press(down + down) == noted
 
-  screen = player.press("nh\r   ")
+  screen = player.press("nh{enter}{skip_ball}{skip_rival}")
   expect screen.contains("The rival rolled an 8")
   expect seen_on(screen)[3][7] == 'R' and seen_on(screen)[0][6] == 'Y'
 }
@@ -883,8 +885,8 @@ test "the novice takes over the score, and plays every later end" {
   opening = player.press("{up}n")
   expect opening.contains("· end 2 ·") and fields(opening, "score") == ["2", "0"]
   expect seen_on(opening)[4][7] == 'o' and footer(opening)[0] == "You open this end."
-  expect seen_on(player.press("h\r "))[2][6] == 'Y'
-  reply = player.press("  ")
+  expect seen_on(player.press("h{enter}{skip_ball}"))[2][6] == 'Y'
+  reply = player.press(skip_rival)
   expect reply.contains("The rival rolled a 6") and seen_on(reply)[4][6] == 'R'
 
   expect fields(player.play_end(:by_hints), "score") == ["4", "0"]
@@ -896,8 +898,8 @@ test "the novice takes over the score, and plays every later end" {
 test "the champion takes over, and answers in its own way" {
   set_time_limit(120s)
   var player = Player.after_first_end(:by_hints)
-  expect rival_on(player.press("{down}nh\r")) == "Champion"
-  reply = player.press("   ")
+  expect rival_on(player.press("{down}nh{enter}")) == "Champion"
+  reply = player.press(skip_ball + skip_rival)
   expect reply.contains("The rival rolled a 5")
   expect seen_on(reply)[3][6] == 'R' and seen_on(reply)[2][6] == 'Y'
 }
@@ -907,7 +909,7 @@ test "a rival that takes over opens the end if the rival was due to" {
   var player = Player.after_first_end(:drifting_up)
   (keys, card, row) = each((down, 5, 2), ("", 6, 4))
   expect player.press("{keys}n").contains("The rival opens this end.")
-  screen = player.press("  ")
+  screen = player.press(skip_rival)
   expect screen.contains("The rival rolled a {card}") and seen_on(screen)[row][6] == 'R'
 }
 
@@ -916,7 +918,7 @@ test "the rival can't be changed once the match is won, and the next menu starts
   var player = Player.after_first_end(:drifting_up)
   _ = player.press("{down}n")
   expect player.play_end(:drifting_up).contains("The rival wins the match, 12 to 0!")
-  for keys in ["", " "] {
+  for keys in ["", skip_pause] {
     screen = player.press(keys)
     expect player.press(up) == screen and not lists_rival_keys(screen)
   }
@@ -928,7 +930,7 @@ test "the rival can't be changed once the match is won, and the next menu starts
 
 test "the rival can't be changed during an end" {
   var player = Player.new()
-  for keys in ["\r", up, "\r", up, " ", up] {
+  for keys in [enter, up, enter, up, skip_ball, up] {
     screen = player.press(keys)
     expect rival_on(screen) == "Regular" and not lists_rival_keys(screen)
   }
@@ -966,7 +968,7 @@ test "taking back a throw from before a change of rival undoes the change" {
   _ = player.press(up + each("", "n"))
   expect rival_on(player.watch()) == "Novice"
 
-  expect rival_on(player.press("b{left.repeat(12)}\ry")) == "Regular"
+  expect rival_on(player.press("b{left.repeat(12)}{enter}y")) == "Regular"
   _ = player.press(down)
   screen = player.play_end(:drifting_up)
   expect player.app.contest.end == end and facts(screen) == facts(finished)
@@ -977,9 +979,9 @@ test "taking back a throw from after a change of rival keeps the change" {
   var player = Player.after_first_end(:drifting_up)
   _ = player.press("{up}n")
   _ = player.watch()
-  _ = player.press("\r")
+  _ = player.press(enter)
   _ = player.watch()
-  screen = player.press("b{up}{down}{right}\ry")
+  screen = player.press("b{up}{down}{right}{enter}y")
   expect screen.contains("· end 2 ·") and fields(screen, "retries") == ["1"]
   expect rival_on(screen) == "Novice" and player.app.level == :novice
 }
@@ -989,19 +991,19 @@ test "declining to take throws back keeps the rival that was chosen for the next
   var player = Player.after_first_end(:by_hints)
   waiting = player.press(up)
   before = copy player.app
-  expect player.press("b\r").contains("Take back 1 throw")
+  expect player.press("b{enter}").contains("Take back 1 throw")
   _ = player.press(each("n", escape))
   expect player.press(escape) == waiting and rival_on(waiting) == "Novice"
   expect player.app == before
 
-  reply = player.press("nh\r   ")
+  reply = player.press("nh{enter}{skip_ball}{skip_rival}")
   expect reply.contains("The rival rolled a 6") and seen_on(reply)[4][6] == 'R'
 }
 
 test "the throw that's taken back is the one on the screen, with or without the champion's choice" {
   set_time_limit(120s)
   var player = Player.after_first_end(:by_hints)
-  _ = player.press("n\r")
+  _ = player.press("n{enter}")
   _ = player.watch()
   (keys, story) = each(
     ("", "You rolled a 6"),
@@ -1011,7 +1013,7 @@ test "the throw that's taken back is the one on the screen, with or without the 
 
   looking = player.press("b{left}{keys}")
   expect footer(looking)[0].starts_with(story) and footer(looking)[1] == "End 2, throw 1 of 2."
-  expect footer(player.press("\r"))[1] == "Take back 2 throws, and play on from there?"
+  expect footer(player.press(enter))[1] == "Take back 2 throws, and play on from there?"
 
   screen = player.press("y")
   expect screen.contains("· end 2 ·") and fields(screen, "score") == ["2", "0"]

@@ -7,7 +7,7 @@ import ../ground { Ground }
 import ../rival { Level }
 import ../sketch { at }
 import ../view
-import ./keys { down, right, up }
+import ./keys { down, enter, right, skip_ball, skip_rival, up }
 import ./reading { fields, quit_question }
 
 pub data Player { app: App, session: ui.Session }
@@ -72,7 +72,7 @@ pub fn Player.set_up(edit self, tactic: Tactic) {
 
 // Has whichever side is due make its throw, and returns the screen with the balls at rest.
 pub fn Player.skip_next_throw(edit self) -> Text {
-  @press(if @app.is_turn_of(:you) { "\r " } else { "  " })
+  @press(if @app.is_turn_of(:you) { enter + skip_ball } else { skip_rival })
 }
 
 // Whether the player presses Space or lets time pass. Watching goes on to the end of any replay.
@@ -82,7 +82,7 @@ pub type Pace = skipping | watching
 pub fn Player.play_end(edit self, tactic: Tactic, pace: Pace = :skipping) -> Text {
   while @get_to_turn(pace).contains("enter throw") {
     @set_up(tactic)
-    _ = @press("\r")
+    _ = @press(enter)
   }
 
   @screen()
@@ -91,7 +91,7 @@ pub fn Player.play_end(edit self, tactic: Tactic, pace: Pace = :skipping) -> Tex
 // Returns the screen at the player's next turn, or once the end is over.
 fn Player.get_to_turn(edit self, pace: Pace) -> Text {
   if pace is :watching { return @watch() }
-  if @app.stage is :throwing(_, _) { _ = @press(" ") }
+  if @app.stage is :throwing(_, _) { _ = @press(skip_ball) }
   while @app.is_turn_of(:rival) { _ = @skip_next_throw() }
   @screen()
 }
@@ -100,7 +100,7 @@ fn Player.get_to_turn(edit self, pace: Pace) -> Text {
 pub fn Player.against(level: Level) -> Player {
   var player = Player.new()
   player.choose_rival(level)
-  _ = player.press("\r")
+  _ = player.press(enter)
   player
 }
 
@@ -114,7 +114,7 @@ pub fn Player.with_jack(column: Int, row: Int) -> Player {
 // A player against the regular who has made one throw with these keys, and is to throw again.
 pub fn Player.after_opening(keys: Str) -> Player {
   var player = Player.against(:regular)
-  _ = player.press("{keys}\r")
+  _ = player.press("{keys}{enter}")
   _ = player.watch()
   player
 }
@@ -122,7 +122,7 @@ pub fn Player.after_opening(keys: Str) -> Player {
 // A player who has set up an 8 that would wedge between two of the rival's balls with 1 left.
 pub fn Player.before_wedge() -> Player {
   var player = Player.against(:regular)
-  for keys in ["{down.repeat(3)}6\r", "7\r"] {
+  for keys in ["{down.repeat(3)}6{enter}", "7{enter}"] {
     _ = player.press(keys)
     _ = player.watch()
   }

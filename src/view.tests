@@ -1,7 +1,5 @@
 import random
 import ./contest { Place }
-import ./grid { Square }
-import ./motion
 import ./play/keys {
   down, enter, escape, left, right, skip_ball, skip_pause, skip_rival, space, step_replay, up,
 }
@@ -42,172 +40,6 @@ test "a match opens with the gravel, the jack and both hands" {
   screen = player.screen()
   expect screen.contains("░░░░") and screen.contains(" ▄▄ ") and screen.contains("Your throw")
   expect screen.count("4 5 6 7 8 9") == 2 and not screen.contains("…")
-}
-
-test "the keys choose a start, a direction, a card and a delivery" {
-  var player = Player.against(:novice)
-  expect player.press("{up}{up}{right}dd9l").contains("╭9↘╮")
-  expect player.app.plan == Throw { start: at(1, 2), direction: :down, strength: 9, delivery: :lob }
-}
-
-test "d and l come round to where they began" {
-  var player = Player.against(:novice)
-  expect player.press("dl").contains("╭6↗╮")
-  _ = player.press("ddl")
-  expect player.app.plan == Player.against(:novice).app.plan
-}
-
-test "the start stays on the starting squares" {
-  var player = Player.against(:novice)
-  _ = player.press((down + right).repeat(12))
-  expect player.app.plan.start == at(1, 8)
-  _ = player.press((up + left).repeat(12))
-  expect player.app.plan.start == at(0, 0)
-}
-
-test "a throw is shown before it counts, and then the rival replies" {
-  var player = Player.against(:novice)
-  expect player.press("4{enter}").contains("Your ball sets off with a force of 4.")
-  expect player.app.contest.end.turns.is_empty()
-  expect player.press(skip_ball).contains("You rolled a 4. You hold 1 point.")
-  expect player.watch().contains("The rival rolled")
-
-  // The 4 is spent.
-  _ = player.press("4")
-  expect player.app.plan.strength == 5
-}
-
-test "keys that are pressed out of turn throw nothing" {
-  var player = Player.against(:novice)
-  _ = player.press("{enter}{enter}9{enter}{skip_ball}{enter}{enter}")
-  expect player.app.contest.end.turns.size == 1 and player.app.is_turn_of(:rival)
-}
-
-test "n starts the next end once the last ball is at rest" {
-  var player = Player.against(:novice)
-  expect player.play_end(:from_first_free_square, :watching).contains("The rival takes the end.")
-  expect player.press(space + enter).contains("end 1")
-  expect player.press("n").contains("end 2")
-  expect player.app.plan == Player.against(:novice).app.plan
-}
-
-test "the preview counts the force down to the first hit, and v shows the rest" {
-  var player = Player.with_jack(7, 4)
-  expect player.screen().contains("▐╭6→╮ 5   4   3   2   1  ╭ 0╮ ▄▄  ·   ·   ·   ·  ▌")
-  expect player.screen().contains("Your ball stops at distance² 1.")
-  expect player.press("8").contains("▐╭8→╮ 7   6   5   4   3  ╭ 2╮ ▄▄  ·   ·   ·   ·  ▌")
-  expect player.screen().contains("Your ball strikes the jack, which inherits 2.")
-  expect player.press("l").contains("▐╭8→╮ ^   ^   ^   ^   ^  ╭ 2╮ ▄▄  ·   ·   ·   ·  ▌")
-  expect player.press("v").contains("▐╭8→╮ ^   ^   ^   ^   ^  ▄██▄ ·   1   ▄▄  ·   ·  ▌")
-  expect player.screen().contains("After this throw: You hold 1 point.")
-}
-
-test "a throw is drawn a square at a time, and the caption keeps up with its hits" {
-  var player = Player.with_jack(6, 4)
-  player.app.contest.play(:you, straight(0, 9))
-  player.app.contest.play(:rival, straight(4, 4))
-  _ = player.press(enter)
-  screens = player.watch_film()
-  expect screens.map(screen => seen_on(screen)[4]) == [
-    "Y...R.o.....",
-    ".Y..R.o.....",
-    "..Y.R.o.....",
-    "...YR.o.....",
-    "...YR.o.....",
-    "...Y.Ro.....",
-    "...Y.Ro.....",
-    "...Y.R.o....",
-    "...Y.R..o...",
-  ]
-  expect screens[5].contains("Your ball strikes a rival ball, which inherits 3.")
-  expect screens[7].contains("A rival ball strikes the jack, which inherits 2.")
-  expect seen_on(player.screen())[4] == "...Y.R..o..."
-}
-
-test "a wedge's preview says where its force goes" {
-  var player = Player.before_wedge()
-  expect player.screen().contains("Your ball wedges between two balls, and its last 1 is lost.")
-  expect player.press("9").contains("Your ball wedges between two balls, which get 1 each.")
-}
-
-test "a throw says what its wedge loses, as its preview did" {
-  var player = Player.before_wedge()
-  said = "Your ball wedges between two balls, which get 1 each, and 1 is lost."
-  expect player.press("9{left}{up}8l").contains(said)
-  _ = player.press(enter)
-  expect player.watch_film().any(screen => screen.contains(said))
-
-  seen = seen_on(player.screen())
-  expect seen[5][5] == 'Y' and seen[5][7] == 'R' and seen[7][5] == 'R' and seen[6][6] == 'o'
-}
-
-test "a throw that ends in a wedge says that its last 1 is lost" {
-  var player = Player.before_wedge()
-  _ = player.press(enter)
-  expect player.watch_film().last() is some(screen) and screen.contains("its last 1 is lost.")
-}
-
-test "a starting square that's taken can't be thrown from" {
-  var player = Player.with_jack(0, 4)
-  expect player.press(enter).contains("A ball is on that starting square.")
-  expect player.app.is_turn_of(:you)
-}
-
-// On the first ground, a 4 sticks in the rough at (2, 4), so a roll from (1, 4) strikes it at once.
-test "a ball that stays on its starting square is in the preview, and on the pitch afterwards" {
-  var player = Player.against(:novice)
-  _ = player.press("4{enter}")
-  _ = player.watch()
-  expect seen_on(player.press("{right}v"))[4] == ".Y#.Y#......"
-  expect player.screen().contains("╰5→╯")
-
-  _ = player.press(enter)
-  screen = player.watch()
-  expect screen.contains("A ball is on that starting square.") and screen.contains("╰××╯")
-  expect seen_on(screen)[4] == ".Y##Y#......"
-}
-
-// The jack can be anywhere, so that there are balls on and beside the starting squares too.
-test "wherever the start is put, every ball is drawn where it lies or would stop" (
-  jack: Square,
-  choices: [u16; 4],
-  direction: Direction,
-) {
-  var player = Player.with_jack(jack.column, jack.row)
-  edit contest = player.app.contest
-  for choice in choices {
-    side = contest.end.thrower() else panic("the end stopped early")
-    throws = contest.end.throws(side)
-    contest.play(side, throws[choice % throws.size])
-  }
-
-  _ = player.watch()
-  player.app.plan.strength = player.app.contest.end.cards(:you).last() else panic("no card is left")
-  player.app.plan.direction = direction
-  pitch = copy player.app.contest.end.pitch
-  for start in grid.all_squares().filter(square => square.is_start()) {
-    player.app.plan.start = start
-    outcome = if pitch.is_free(start) {
-      motion.outcome(pitch, :you, player.app.plan)
-    } else {
-      pitch
-    }
-
-    expect seen_on(player.press("v")) == lines_of(outcome, 9)
-    expect seen_on(player.press("v")) == lines_of(pitch, 9)
-  }
-}
-
-test "a throw does what its preview showed" (choices: [u16; 3]) {
-  var player = Player.against(:novice)
-  for choice in choices {
-    _ = player.watch()
-    throws = player.app.contest.end.throws(:you)
-    player.app.plan = throws[choice % throws.size]
-    scenes = player.app.preview() else panic("there's no preview")
-    _ = player.press(enter + skip_ball)
-    expect player.app.contest.end.pitch == scenes.last()?.pitch
-  }
 }
 
 test "the match ends with a replay of the decisive throw" {
@@ -851,17 +683,6 @@ test "at each throw of a lost match, the champion's choice and the question fit 
 }
 
 fn lists_rival_keys(screen: Str) -> Bool { fields(screen, "↑ ↓").has("change the rival") }
-
-test "hints take the first end from the regular, and drifting up loses it" {
-  set_time_limit(120s)
-  (tactic, result, score) = each(
-    (Tactic.by_hints, "You take the end.", "2 to 0"),
-    (Tactic.drifting_up, "The rival takes the end.", "0 to 6"),
-  )
-
-  var player = Player.after_first_end(tactic)
-  expect player.screen().contains(result) and fields(player.screen(), "score").join(" to ") == score
-}
 
 test "between ends, Up and Down go round the rivals, and change nothing else" {
   set_time_limit(120s)

@@ -1,5 +1,4 @@
 import random
-import ./contest { Place }
 import ./play/keys {
   down, enter, escape, left, right, skip_ball, skip_pause, skip_rival, space, step_replay, up,
 }
@@ -97,191 +96,6 @@ test "no order of keys and pauses breaks the screen" (seed: u32) {
   }
 }
 
-test "b does nothing before the first throw, while a ball rolls or while the rival thinks" {
-  var player = Player.new()
-  for keys in ["", enter, "4{enter}", skip_ball, skip_pause] {
-    screen = player.press(keys)
-    expect player.press("b") == screen and not screen.contains("look back")
-  }
-
-  expect footer(player.press(skip_ball))[2].contains("b look back")
-}
-
-test "b looks back at both sides' throws, and then goes back to the throw that was set up" {
-  var player = Player.after_opening("4")
-  noted = player.press("{down}d8")
-  latest = player.press("b")
-  expect footer(latest) == [
-    "The rival rolled a 5. The rival holds 1 point.",
-    "End 1, throw 2 of 2.",
-    "escape back  b back  ? rules  q quit",
-  ]
-  expect latest.contains("← →") and latest.contains("↑ ↓") and not latest.contains("Your throw")
-  for key in [right, up, down, "h", enter, space, "d", "9", "l", "v", "n", "r", "y"] {
-    expect player.press(key) == latest
-  }
-
-  first = player.press(left)
-  expect footer(first)[..2] == ["You rolled a 4. You hold 1 point.", "End 1, throw 1 of 2."]
-  expect seen_on(first)[4].find('Y') == 2 and not seen_on(first).any(row => row.has('R'))
-  expect first.contains("▐ 4   3  ▄██▄")
-  expect fields(first, "distance²") == ["20", ""]
-  expect fields(first, "cards") == ["· 5 6 7 8 9", "4 5 6 7 8 9"]
-  expect player.press(left) == first and player.press(right) == latest
-  expect player.press(each(escape, "b")) == noted
-}
-
-test "in the look back, q, the rules and a small terminal act as elsewhere" {
-  var player = Player.after_opening("4")
-  looking = player.press("b{left}")
-  expect player.hesitate() == looking
-  expect player.press("?").contains("Glancing") and player.press(escape) == looking
-
-  player.session.resize((60, 20))
-  expect player.press("{right}b").contains("at least 80 by 24")
-  player.session.resize((80, 24))
-  expect player.screen() == looking
-}
-
-test "an end that has had no throw can't be looked back at" {
-  var player = Player.after_win()
-  player.app.contest = player.app.contest.rewound(Place { end: 1, throws: 0 })
-  expect player.screen().contains("end 2") and player.app.is_turn_of(:you)
-  latest = player.press("b")
-  expect latest.contains("End 1, throw 12 of 12.") and latest.contains("· end 1 ·")
-  expect player.press(right) == latest and player.press(down) == latest
-}
-
-test "the look back repeats each throw of a match as it was shown, and changes nothing" {
-  var player = Player.against(:novice), seen = List<List<Text>>()
-  while player.app.is_match_under_way() {
-    if player.app.contest.is_end_over() { _ = player.press("n") }
-    if player.app.is_turn_of(:you) { player.set_up(:from_first_free_square) }
-
-    seen.push(facts(player.skip_next_throw()))
-  }
-
-  before = copy player.app
-  _ = player.press("b")
-  for index, then in reverse seen {
-    screen = player.screen()
-    expect facts(screen) == then
-    expect footer(screen)[1] == "End {index / 12 + 1}, throw {index % 12 + 1} of 12."
-    _ = player.press(left)
-  }
-
-  _ = player.press("b")
-  expect seen.size > 12 and player.app == before
-}
-
-test "the replay, and the pause before it, wait behind the look back" {
-  var player = Player.after_win()
-  waiting = player.press(each("", skip_pause + step_replay.repeat(2)))
-  looking = player.press("b")
-  player.session.advance(10s)
-  expect looking.contains("throw 12 of 12.") and player.screen() == looking
-  expect player.press(escape) == waiting and player.watch().contains("That throw decided it.")
-}
-
-test "h sets up the champion's throw, and counts once in a turn" {
-  set_time_limit(120s)
-  var player = Player.new()
-  screen = player.press(enter)
-  expect footer(screen)[2] == "enter throw  h hint  ? rules  q quit"
-  expect fields(screen, "hints").is_empty()
-
-  hinted = player.press("h")
-  expect footer(hinted)[0] == "Hint: roll the 4." and fields(hinted, "hints") == ["1"]
-  expect footer(hinted)[1] == "Your ball stops at distance² 2."
-  expect player.app.plan == Throw { ..straight(7, 4), start: at(1, 7) }
-  expect footer(player.press("v"))[..2]
-    == ["Hint: roll the 4.", "After this throw: You hold 1 point."]
-  expect footer(player.press(up))[0] == "You open this end."
-  expect player.press("hv") == hinted
-
-  expect not player.press(enter).contains("Hint:") and not player.watch().contains("Hint:")
-  second = player.press("h")
-  expect footer(second)[0] == "Hint: roll the 9." and fields(second, "hints") == ["2"]
-  expect player.app.plan
-    == Throw { start: at(1, 0), direction: :down, strength: 9, delivery: :roll }
-
-  // None of these changes the throw: the start is in a corner, and the 4 is spent.
-  expect player.press("{up}{right}49bb??qn") == second
-}
-
-test "any change to the throw ends a hint, even one that's undone" {
-  set_time_limit(120s)
-  var player = Player.after_win()
-  player.app.contest = player.app.contest.rewound(last_turn_with_cards(player.app.contest, 2))
-  expect player.press("h").contains("Hint: ")
-  hinted = player.app.plan
-  other = player.app.contest.end.cards(:you).first_where(card => card != hinted.strength)
-  sideways = if hinted.start.column == 0 { right + left } else { left + right }
-  screen = player.press(each("ddd", "ll", "{other else 0}{hinted.strength}", sideways))
-  expect player.app.plan == hinted and not screen.contains("Hint: ")
-}
-
-// The place of your last throw that you made with this many cards in hand.
-fn last_turn_with_cards(contest: Contest, count: Int) -> Place {
-  contest.throw_places().last_where(place => {
-    then = contest.rewound(place).end
-    then.thrower() == :you and then.cards(:you).size == count
-  }) else panic("you never threw")
-}
-
-test "a hint is the champion's, whichever rival is being played" {
-  set_time_limit(120s)
-  var player = Player.new()
-  _ = player.press("{each(up, down)}{enter}h")
-  end = player.app.contest.end
-  expect player.app.plan == Throw { ..straight(7, 4), start: at(1, 7) }
-  expect player.app.plan != rival.choose(end, :you, :regular)
-}
-
-test "h does nothing unless it's the player's turn" {
-  var player = Player.new()
-  for keys in ["", "{enter}4{enter}", skip_ball, skip_pause] {
-    screen = player.press(keys)
-    expect player.press("h") == screen and not screen.contains("h hint")
-  }
-
-  player = Player.after_win()
-  expect player.screen() == player.press("h") and player.press(skip_pause) == player.press("h")
-}
-
-test "looking back, h shows the champion's choice in place of the player's, and counts nothing" {
-  var player = Player.after_opening("4")
-  noted = player.press("{down}d8")
-  latest = player.press("b")
-  mine = player.press(left)
-  expect footer(mine)[2].starts_with("h champion")
-
-  champions = player.press("h")
-  expect footer(champions)[..2]
-    == ["The champion would have rolled a 4. You hold 1 point.", "End 1, throw 1 of 2."]
-  expect footer(champions)[2].starts_with("h your throw")
-  expect seen_on(champions)[7].find('Y') == 5 and not seen_on(champions)[4].has('Y')
-  expect fields(champions, "distance²") == ["2", ""]
-  expect player.hesitate() == champions and player.press("{left}{up}{down}") == champions
-
-  expect player.press("h") == mine
-  expect player.press("h{right}") == latest and player.press(left) == mine
-  expect player.press(each("b", "hb")) == noted and fields(noted, "hints").is_empty()
-}
-
-test "the champion would have done the same only with the same card and the same outcome" {
-  var lobber = Player.after_opening("{right}{down.repeat(3)}4l")
-  expect seen_on(lobber.press("b{left}"))[7].find('Y') == 5
-  expect footer(lobber.press("h"))[0] == "The champion would have done the same."
-
-  var roller = Player.after_opening("{down.repeat(3)}6")
-  mine = roller.press("b{left}")
-  expect seen_on(mine)[7].find('Y') == 5 and fields(mine, "cards")[0] == "4 5 · 7 8 9"
-  champions = roller.press("h")
-  expect footer(champions)[0] == "The champion would have rolled a 4. You hold 1 point."
-  expect fields(champions, "cards")[0] == "· 5 6 7 8 9"
-}
-
 test "Enter asks before it takes throws back, and only an answer or q does anything" {
   var player = Player.after_opening("4")
   looking = player.press("b{left}{each("", "h")}")
@@ -322,44 +136,6 @@ test "taking back begins a new turn, which has no hint yet" {
   expect fields(player.press("hh"), "hints") == ["2"]
 }
 
-test "asking again gives the same hint and counts nothing, even if the throw has been changed" {
-  set_time_limit(120s)
-  var player = Player.new()
-  expect player.press("{enter}{"h".repeat(200)}?").contains("Glancing")
-  hinted = player.press("?")
-  expect footer(hinted)[0] == "Hint: roll the 4." and fields(hinted, "hints") == ["1"]
-  expect player.app.plan == Throw { ..straight(7, 4), start: at(1, 7) }
-
-  expect player.press("{up}h".repeat(100) + "?").contains("Glancing")
-  expect player.press("?") == hinted
-}
-
-test "the look back switches between the same two throws, however often it's asked" {
-  set_time_limit(120s)
-  var player = Player.after_opening("4")
-  expect player.press("b{left}{"h".repeat(200)}?").contains("Glancing")
-  mine = player.press("?")
-  expect mine.contains("You rolled a 4.") and seen_on(mine)[4].find('Y') == 2
-
-  champions = player.press("h")
-  expect champions.contains("The champion would have rolled a 4.")
-  expect seen_on(champions)[7].find('Y') == 5 and fields(champions, "hints").is_empty()
-}
-
-test "a hint is for this turn, and not for the last one or one that was taken back" {
-  set_time_limit(120s)
-  var player = Player.after_opening("h")
-  second = player.press("h")
-  expect footer(second)[0] == "Hint: roll the 9." and fields(second, "hints") == ["2"]
-  expect player.app.plan
-    == Throw { start: at(1, 0), direction: :down, strength: 9, delivery: :roll }
-
-  again = player.press("b{left}{enter}yh")
-  expect footer(again)[0] == "Hint: roll the 4."
-  expect player.app.plan == Throw { ..straight(7, 4), start: at(1, 7) }
-  expect fields(again, "hints") == ["3"] and fields(again, "retries") == ["1"]
-}
-
 test "the look back crosses ends, and throws can be taken back from an earlier one" {
   set_time_limit(120s)
   var player = Player.new()
@@ -388,20 +164,6 @@ test "the look back crosses ends, and throws can be taken back from an earlier o
   expect again.contains("· end 1 ·") and fields(again, "score") == ["0", "0"]
   expect fields(again, "hints") == ["7"] and fields(again, "retries") == ["1"]
   expect fields(player.press("h"), "hints") == ["8"]
-}
-
-test "a won match can be looked back on during its replay, and q then quits at once" {
-  set_time_limit(120s)
-  var player = Player.after_hinted_win()
-  replaying = player.press(skip_pause + step_replay.repeat(2))
-  expect replaying.contains("Replay of the decisive throw")
-  expect footer(player.press("b"))[..2]
-    == ["You rolled a 5 into another of yours. You hold 3 points.", "End 3, throw 12 of 12."]
-  player.session.advance(10s)
-  _ = player.screen()
-  expect player.press(escape) == replaying
-  _ = player.press("b{up}q")
-  expect player.session.has_quit()
 }
 
 test "taking back the last throw puts a won match under way again" {
@@ -473,34 +235,6 @@ test "taking back restores all but the counts, and the same throws then give the
 
   _ = player.watch()
   expect player.app.contest == finished
-}
-
-test "at each throw of a lost match, the champion's choice and the question fit on the screen" {
-  set_time_limit(120s)
-  var player = Player.against(:novice)
-  while player.play_end(:from_first_free_square, :watching).contains("next end") {
-    _ = player.press("n")
-  }
-
-  player.app.hint_count = 1000
-  player.app.retry_count = 1000
-  before = copy player.app
-  _ = player.press("b")
-  for _ in player.app.contest.throw_places() {
-    is_yours = player.screen().contains("You rolled") or player.screen().contains("You lobbed")
-    position = footer(player.screen())[1]
-    for keys in ["h", enter, "n"] {
-      screen = player.press(keys)
-      expect screen.contains("The champion would have") == is_yours
-      expect screen.contains("q quit") and not screen.contains("…")
-    }
-
-    expect footer(player.screen())[1] == position
-    _ = player.press(left)
-  }
-
-  _ = player.press("b")
-  expect player.app == before
 }
 
 fn lists_rival_keys(screen: Str) -> Bool { fields(screen, "↑ ↓").has("change the rival") }

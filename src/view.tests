@@ -1,9 +1,8 @@
+// The layout. The tests that play the game are in src/play, by subject.
 import random
-import ./play/keys {
-  down, enter, escape, left, right, skip_ball, skip_pause, skip_rival, space, step_replay, up,
-}
-import ./play/player { Player, Tactic }
-import ./play/reading { facts, fields, footer, quit_question, rival_on }
+import ./play/keys { down, enter, left, right, space, up }
+import ./play/player { Player }
+import ./play/reading { quit_question }
 
 test "a match opens with the gravel, the jack and both hands" {
   var player = Player.against(:novice)
@@ -43,23 +42,8 @@ test "no order of keys and pauses breaks the screen" (seed: u32) {
   var player = Player.new()
   _ = player.press(up)
   var rng = random.new(seed)
-  usual: List<Str> = [
-    enter,
-    enter,
-    enter,
-    space,
-    space,
-    space,
-    left,
-    right,
-    "d",
-    "l",
-    "v",
-    "4",
-    "9",
-    "?",
-  ]
-  keys = usual + ["r", "n", "b", "b", "y", up, down]
+  planning: List<Str> = [up, down, left, right, "d", "l", "v", "4", "9"]
+  keys = planning + [enter, enter, enter, space, space, space, "?", "r", "n", "b", "b", "y"]
   for _ in 0..80 {
     screen = player.press(keys[rng.below(keys.size)])
     expect screen.contains("q quit") and screen.count("…") == screen.count("thinking…")

@@ -1,21 +1,11 @@
 // Asking for a hint at the player's turn.
-import random
-import ../app { App }
 import ../contest { Contest, Place }
-import ../end { Turn }
-import ../film { Playback }
-import ../grid { Square }
-import ../measure
-import ../motion
-import ../rival { Level }
-import ../sketch { at, lines_of, seen_on, straight, without_rough }
-import ../throw { Direction, Throw }
-import ../words
-import ./keys {
-  down, enter, escape, left, right, skip_ball, skip_pause, skip_rival, space, step_replay, up,
-}
-import ./player { Player, Tactic }
-import ./reading { facts, fields, footer, quit_question, rival_on }
+import ../rival
+import ../sketch { at, straight }
+import ../throw { Throw }
+import ./keys { down, enter, left, right, skip_ball, skip_pause, up }
+import ./player { Player }
+import ./reading { fields, footer }
 
 // The place of your last throw that you made with this many cards in hand.
 fn last_turn_with_cards(contest: Contest, count: Int) -> Place {

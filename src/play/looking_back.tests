@@ -1,21 +1,9 @@
 // Going over the throws of a match, with the champion's choice in place of the player's.
-import random
-import ../app { App }
-import ../contest { Contest, Place }
-import ../end { Turn }
-import ../film { Playback }
-import ../grid { Square }
-import ../measure
-import ../motion
-import ../rival { Level }
-import ../sketch { at, lines_of, seen_on, straight, without_rough }
-import ../throw { Direction, Throw }
-import ../words
-import ./keys {
-  down, enter, escape, left, right, skip_ball, skip_pause, skip_rival, space, step_replay, up,
-}
-import ./player { Player, Tactic }
-import ./reading { facts, fields, footer, quit_question, rival_on }
+import ../contest { Place }
+import ../sketch { seen_on }
+import ./keys { down, enter, escape, left, right, skip_ball, skip_pause, space, step_replay, up }
+import ./player { Player }
+import ./reading { facts, fields, footer }
 
 test "b does nothing before the first throw, while a ball rolls or while the rival thinks" {
   var player = Player.new()

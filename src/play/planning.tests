@@ -1,21 +1,10 @@
 // Setting up a throw, and its preview.
-import random
-import ../app { App }
-import ../contest { Contest, Place }
-import ../end { Turn }
-import ../film { Playback }
 import ../grid { Square }
-import ../measure
 import ../motion
-import ../rival { Level }
-import ../sketch { at, lines_of, seen_on, straight, without_rough }
+import ../sketch { at, lines_of, seen_on }
 import ../throw { Direction, Throw }
-import ../words
-import ./keys {
-  down, enter, escape, left, right, skip_ball, skip_pause, skip_rival, space, step_replay, up,
-}
-import ./player { Player, Tactic }
-import ./reading { facts, fields, footer, quit_question, rival_on }
+import ./keys { down, enter, left, right, skip_ball, up }
+import ./player { Player }
 
 test "the keys choose a start, a direction, a card and a delivery" {
   var player = Player.against(:novice)

@@ -1,21 +1,9 @@
 // q, and the question that it asks during a match.
 import random
-import ../app { App }
-import ../contest { Contest, Place }
-import ../end { Turn }
-import ../film { Playback }
-import ../grid { Square }
-import ../measure
-import ../motion
-import ../rival { Level }
-import ../sketch { at, lines_of, seen_on, straight, without_rough }
-import ../throw { Direction, Throw }
-import ../words
-import ./keys {
-  down, enter, escape, left, right, skip_ball, skip_pause, skip_rival, space, step_replay, up,
-}
-import ./player { Player, Tactic }
-import ./reading { facts, fields, footer, quit_question, rival_on }
+import ../sketch { seen_on }
+import ./keys { down, enter, escape, left, right, skip_pause, space, up }
+import ./player { Player }
+import ./reading { quit_question }
 
 test "q quits at once before a match starts" {
   var player = Player.new()

@@ -1,21 +1,11 @@
 // The replay of the decisive throw, and the way on to a new match.
-import random
-import ../app { App }
-import ../contest { Contest, Place }
 import ../end { Turn }
 import ../film { Playback }
-import ../grid { Square }
 import ../measure
-import ../motion
-import ../rival { Level }
-import ../sketch { at, lines_of, seen_on, straight, without_rough }
-import ../throw { Direction, Throw }
+import ../sketch { lines_of, seen_on, without_rough }
 import ../words
-import ./keys {
-  down, enter, escape, left, right, skip_ball, skip_pause, skip_rival, space, step_replay, up,
-}
-import ./player { Player, Tactic }
-import ./reading { facts, fields, footer, quit_question, rival_on }
+import ./keys { enter, skip_pause }
+import ./player { Player }
 
 test "the match ends with a replay of the decisive throw" {
   var player = Player.against(:novice), screen = player.play_end(:from_first_free_square, :watching)

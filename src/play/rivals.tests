@@ -1,21 +1,10 @@
 // Choosing a rival in the menu, and changing it between ends.
-import random
-import ../app { App }
-import ../contest { Contest, Place }
-import ../end { Turn }
-import ../film { Playback }
-import ../grid { Square }
-import ../measure
-import ../motion
 import ../rival { Level }
-import ../sketch { at, lines_of, seen_on, straight, without_rough }
-import ../throw { Direction, Throw }
-import ../words
-import ./keys {
-  down, enter, escape, left, right, skip_ball, skip_pause, skip_rival, space, step_replay, up,
-}
-import ./player { Player, Tactic }
-import ./reading { facts, fields, footer, quit_question, rival_on }
+import ../sketch { at, seen_on }
+import ../throw { Throw }
+import ./keys { down, enter, escape, left, right, skip_ball, skip_pause, skip_rival, up }
+import ./player { Player }
+import ./reading { fields, footer, rival_on }
 
 fn lists_rival_keys(screen: Str) -> Bool { fields(screen, "↑ ↓").has("change the rival") }
 

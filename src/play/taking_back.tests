@@ -1,21 +1,11 @@
 // Taking throws back from the look back, and declining to.
 import random
 import ../app { App }
-import ../contest { Contest, Place }
-import ../end { Turn }
-import ../film { Playback }
-import ../grid { Square }
-import ../measure
-import ../motion
 import ../rival { Level }
-import ../sketch { at, lines_of, seen_on, straight, without_rough }
-import ../throw { Direction, Throw }
-import ../words
-import ./keys {
-  down, enter, escape, left, right, skip_ball, skip_pause, skip_rival, space, step_replay, up,
-}
-import ./player { Player, Tactic }
-import ./reading { facts, fields, footer, quit_question, rival_on }
+import ../sketch { seen_on, straight }
+import ./keys { down, enter, escape, left, right, skip_ball, skip_rival, space, up }
+import ./player { Player }
+import ./reading { facts, fields, footer, rival_on }
 
 fn Player.start_end_against(edit self, level: Level) {
   expect @app.is_between_ends()

@@ -1,21 +1,8 @@
 // A throw as it's watched, and the turns and the end that follow it.
-import random
-import ../app { App }
-import ../contest { Contest, Place }
-import ../end { Turn }
-import ../film { Playback }
-import ../grid { Square }
-import ../measure
-import ../motion
-import ../rival { Level }
-import ../sketch { at, lines_of, seen_on, straight, without_rough }
-import ../throw { Direction, Throw }
-import ../words
-import ./keys {
-  down, enter, escape, left, right, skip_ball, skip_pause, skip_rival, space, step_replay, up,
-}
+import ../sketch { seen_on, straight }
+import ./keys { enter, left, skip_ball, space, up }
 import ./player { Player, Tactic }
-import ./reading { facts, fields, footer, quit_question, rival_on }
+import ./reading { fields }
 
 test "a throw is shown before it counts, and then the rival replies" {
   var player = Player.against(:novice)

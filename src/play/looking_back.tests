@@ -125,6 +125,17 @@ test "looking back, h shows the champion's choice in place of the player's, and 
   expect player.press(each("b", "hb")) == noted and fields(noted, "hints").is_empty()
 }
 
+test "the champion's choice for an end's last throw shows the score that it would have left" {
+  var player = Player.after_level_end()
+  finished = player.screen()
+  champions = player.press("bh")
+  expect footer(champions)[..2]
+    == ["The champion would have rolled a 4. You hold 1 point.", "End 1, throw 12 of 12."]
+  expect fields(champions, "score") == ["1", "0"]
+  expect fields(player.press("h"), "score") == ["0", "0"]
+  expect player.press("h{escape}") == finished
+}
+
 test "the champion would have done the same only with the same card and the same outcome" {
   var lobber = Player.after_opening("{right}{down.repeat(3)}4l")
   expect seen_on(lobber.press("b{left}"))[7].find('Y') == 5

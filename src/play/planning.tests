@@ -5,6 +5,7 @@ import ../sketch { at, lines_of, seen_on }
 import ../throw { Direction, Throw }
 import ./keys { down, enter, left, right, skip_ball, up }
 import ./player { Player }
+import ./reading { fields, footer }
 
 test "the keys choose a start, a direction, a card and a delivery" {
   var player = Player.against(:novice)
@@ -25,6 +26,13 @@ test "the start stays on the starting squares" {
   expect player.app.plan.start == at(1, 8)
   _ = player.press((up + left).repeat(12))
   expect player.app.plan.start == at(0, 0)
+}
+
+test "the next turn starts with the same throw, and the lower of the two nearest cards" {
+  var player = Player.after_opening("{up}{right}dl7")
+  screen = player.screen()
+  expect seen_on(screen)[3][7] == 'Y' and screen.contains("The rival rolled a 5.")
+  expect player.app.plan == Throw { start: at(1, 3), direction: :up, strength: 6, delivery: :lob }
 }
 
 test "a starting square that's taken can't be thrown from" {
@@ -105,4 +113,23 @@ test "a throw does what its preview showed" (choices: [u16; 3]) {
     _ = player.press(enter + skip_ball)
     expect player.app.contest.end.pitch == scenes.last()?.pitch
   }
+}
+
+test "the choice of preview lasts through every end, and into a match on the next ground" {
+  set_time_limit(120s)
+  var player = Player.new()
+  menu = player.press(left)
+  expect menu.contains("Ground 99") and seen_on(menu)[3][8] == 'o'
+  expect seen_on(player.press(enter)) == seen_on(menu)
+  _ = player.press("v")
+  for score in ["3", "6", "8"] {
+    expect fields(player.screen(), "v ") == ["whole outcome"]
+    expect fields(player.play_end(:by_hints), "score") == [score, "0"]
+    if player.app.is_between_ends() { _ = player.press("n") }
+  }
+
+  expect footer(player.watch())[1].starts_with("That throw decided it.")
+  next_menu = player.press("n")
+  expect next_menu.contains("Ground 1") and seen_on(next_menu)[6][6] == 'o'
+  expect fields(player.press(enter), "v ") == ["whole outcome"]
 }

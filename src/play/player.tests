@@ -3,11 +3,13 @@
 import extra/term_ui as ui
 import ../app { App }
 import ../contest { Contest }
+import ../grid
 import ../ground { Ground }
 import ../rival { Level }
 import ../sketch { at }
+import ../throw { Throw }
 import ../view
-import ./keys { down, enter, right, skip_ball, skip_rival, up }
+import ./keys { down, enter, left, right, skip_ball, skip_rival, up }
 import ./reading { fields, quit_question }
 
 pub data Player { app: App, session: ui.Session }
@@ -23,6 +25,12 @@ pub fn Player.press(edit self, keys: Str) -> Text {
 }
 
 pub fn Player.screen(edit self) -> Text { @press("") }
+
+// Lets this much time pass, and returns the screen.
+pub fn Player.wait(edit self, time: Duration) -> Text {
+  @session.advance(time)
+  @screen()
+}
 
 // Lets time pass until the screen needs a key, and returns it.
 pub fn Player.watch(edit self) -> Text {
@@ -46,14 +54,22 @@ pub fn Player.watch_film(edit self) -> List<Text> {
 // Presses q, waits ten seconds and presses n, and returns the screen.
 pub fn Player.hesitate(edit self) -> Text {
   expect @press("q").contains(quit_question)
-  @session.advance(10s)
-  expect @screen().contains(quit_question)
+  expect @wait(10s).contains(quit_question)
   @press("n")
 }
 
 // This works in the menu and between ends.
 pub fn Player.choose_rival(edit self, level: Level) {
   while @app.level != level { _ = @press(down) }
+}
+
+// Sets this throw up by the keys, starting from the top left square.
+pub fn Player.key_in(edit self, throw: Throw) {
+  _ = @press(left + up.repeat(grid.row_count))
+  _ = @press("{right.repeat(throw.start.column)}{down.repeat(throw.start.row)}{throw.strength}")
+  while @app.plan.direction != throw.direction { _ = @press("d") }
+  if @app.plan.delivery != throw.delivery { _ = @press("l") }
+  expect @app.plan == throw
 }
 
 // How the player sets up each throw of an end.
@@ -136,6 +152,25 @@ pub fn Player.before_wedge() -> Player {
 pub fn Player.after_first_end(tactic: Tactic) -> Player {
   var player = Player.against(:regular)
   _ = player.play_end(tactic)
+  player
+}
+
+// A player whose first end against the novice has finished with every ball tied.
+pub fn Player.after_level_end() -> Player {
+  var player = Player.against(:novice)
+  for throw in [
+    Throw { delivery: :lob, strength: 6, direction: :straight, start: at(1, 5) },
+    Throw { delivery: :lob, strength: 7, direction: :straight, start: at(1, 6) },
+    Throw { delivery: :roll, strength: 8, direction: :up, start: at(1, 2) },
+    Throw { delivery: :lob, strength: 9, direction: :down, start: at(1, 4) },
+    Throw { delivery: :lob, strength: 5, direction: :straight, start: at(1, 6) },
+    Throw { delivery: :roll, strength: 4, direction: :up, start: at(0, 8) },
+  ] {
+    player.key_in(throw)
+    _ = player.press(enter)
+    _ = player.watch()
+  }
+
   player
 }
 

@@ -80,6 +80,13 @@ test "the throw that's taken back is the one on the screen, with or without the 
   expect footer(screen)[0] == "You open this end." and player.app.plan == straight(4, 6)
 }
 
+test "taking back keeps the choice of preview" {
+  var player = Player.after_opening("v4")
+  screen = player.press("b{left}{enter}y")
+  expect footer(screen)[..2] == ["You open this end.", "After this throw: You hold 1 point."]
+  expect screen.contains("whole outcome")
+}
+
 test "taking back begins a new turn, which has no hint yet" {
   var player = Player.after_opening("4")
   screen = player.press("hb{left}{enter}y")

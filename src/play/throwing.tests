@@ -2,7 +2,7 @@
 import ../sketch { seen_on, straight }
 import ./keys { enter, left, skip_ball, space, up }
 import ./player { Player, Tactic }
-import ./reading { fields }
+import ./reading { fields, footer }
 
 test "a throw is shown before it counts, and then the rival replies" {
   var player = Player.against(:novice)
@@ -14,6 +14,17 @@ test "a throw is shown before it counts, and then the rival replies" {
   // The 4 is spent.
   _ = player.press("4")
   expect player.app.plan.strength == 5
+}
+
+test "the rival's pause starts afresh after the page of rules" {
+  var player = Player.against(:regular)
+  _ = player.press("4{enter}{skip_ball}")
+  expect player.wait(600ms).contains("The rival is thinking…")
+  _ = player.press("?")
+  _ = player.wait(2s)
+  _ = player.press("?")
+  expect player.wait(600ms).contains("The rival is thinking…")
+  expect player.wait(500ms).contains("A rival ball sets off with a force of 5.")
 }
 
 test "keys that are pressed out of turn throw nothing" {
@@ -78,4 +89,14 @@ test "n starts the next end once the last ball is at rest" {
   expect player.press(space + enter).contains("end 1")
   expect player.press("n").contains("end 2")
   expect player.app.plan == Player.against(:novice).app.plan
+}
+
+test "an end in which every ball ties scores nothing, and the other side opens the next" {
+  var player = Player.after_level_end()
+  screen = player.screen()
+  expect footer(screen)[..2]
+    == ["You rolled a 4. The sides lie level.", "Nobody scores in this end."]
+  expect fields(screen, "distance²") == ["1 4 5 5", "1 4 5 5"]
+  expect fields(screen, "score") == ["0", "0"]
+  expect footer(player.press("n"))[0] == "The rival opens this end."
 }

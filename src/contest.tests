@@ -1,5 +1,6 @@
 import random
 import ./motion
+import ./moves { roll_the_rest, throw_away_the_rest }
 import ./sketch { at, straight }
 
 // A match on smooth gravel in which you have these points already, and open the end.
@@ -10,25 +11,13 @@ fn contest_at(points: Int) -> Contest {
 
 // A finished end in which this many of your balls lie near the jack, and the rest by the boards.
 fn end_worth(points: Int) -> End {
-  var end = End.new(Ground.smooth(at(7, 4)), :you)
-  while end.thrower() is some(side) {
-    card = end.cards(side).last() else panic("the thrower has no cards")
-    end.play(
-      side,
-      straight(if side is :rival { 8 } else if card > 9 - points { 3 } else { 0 }, card),
-    )
-  }
+  var contest = Contest.on(1, Ground.smooth(at(7, 4)), :regular)
+  roll_the_rest(edit contest, (side, card) => {
+    if side is :rival { 8 } else if card > 9 - points { 3 } else { 0 }
+  })
 
-  expect measure.lead(end.pitch) == Lead { side: :you, points }
-  end
-}
-
-// Throws what's left of the end along the top and bottom boards, far from the jack.
-fn throw_away_the_rest(edit contest: Contest) {
-  while contest.end.thrower() is some(side) {
-    card = contest.end.cards(side).last() else panic("the thrower has no cards")
-    contest.play(side, straight(if side is :you { 0 } else { 8 }, card))
-  }
+  expect measure.lead(contest.end.pitch) == Lead { side: :you, points }
+  contest.end
 }
 
 test "an end counts once it's over, and its winner opens the next on new gravel" {

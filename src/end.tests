@@ -1,3 +1,4 @@
+import ./moves { after_drawn_throws }
 import ./sketch { at, straight }
 
 fn new_end(opener: Side) -> End { End.new(Ground.smooth(at(7, 4)), opener) }
@@ -46,12 +47,12 @@ test "a throw needs the turn, an unused card and a free starting square" {
 }
 
 test "an end has twelve throws, whichever are chosen" (choices: [u16; 12], opener: Side) {
-  var end = End.new(Ground.new(1, choices[0]), opener)
-  for choice in choices {
-    side = end.thrower() else panic("the end stopped early")
-    throws = end.throws(side)
-    expect throws.size >= 6 * 3 * 2 * end.cards(side).size
-    end.play(side, throws[choice % throws.size])
+  end = after_drawn_throws(End.new(Ground.new(1, choices[0]), opener), choices)
+  for count, turn in end.turns {
+    then = end.rewound(count)
+
+    // Each card has at least 6 free starts, 3 directions and 2 deliveries.
+    expect then.throws(turn.side).size >= 6 * 3 * 2 * then.cards(turn.side).size
   }
 
   expect end.thrower() is none and end.turns.count(turn => turn.side == :you) == 6

@@ -1,4 +1,5 @@
 import ./ground { Ground }
+import ./moves { after_drawn_throws }
 import ./sketch { at, straight }
 
 fn play_out(take end: End, yours: Level, rivals: Level) -> End {
@@ -41,13 +42,7 @@ test "the novice only rolls straight" {
 }
 
 test "the regular never misses a throw that would hold more points" (choices: [u16; 9]) {
-  var end = End.new(Ground.new(1, choices[0]), :you)
-  for choice in choices {
-    side = end.thrower() else panic("the end stopped early")
-    throws = end.throws(side)
-    end.play(side, throws[choice % throws.size])
-  }
-
+  end = after_drawn_throws(End.new(Ground.new(1, choices[0]), :you), choices)
   side = end.thrower() else panic("the end stopped early")
   best = end.throws(side).map(throw => points_after(end, side, throw)).max()
   expect points_after(end, side, choose(end, side, :regular)) == best

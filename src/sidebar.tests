@@ -1,15 +1,20 @@
 import ./contest { Contest }
 import ./film { Playback }
 import ./ground { Ground }
+import ./moves { throw_away_the_rest }
 import ./sketch { at, straight }
 
-fn frame_of(app: App) -> tui.Frame {
+fn sidebar_frame(app: App) -> tui.Frame {
   var session = ui.Session.new((28, picture.height))
   session.render((edit provider) => with ui.View = edit provider { show(app) })
 }
 
-fn lines_of(app: App) -> List<Text> {
-  frame_of(app).text().trim().lines().map(line => "{line.trim()}")
+fn sidebar_lines(app: App) -> List<Text> {
+  sidebar_frame(app).text().trim().lines().map(line => "{line.trim()}")
+}
+
+fn distance_lines(app: App) -> List<Text> {
+  sidebar_lines(app).filter(line => line.starts_with("distance²"))
 }
 
 // The jack is at (7, 4). You've thrown a ball to (9, 2), and the rival to (4, 1) and then (6, 4).
@@ -24,16 +29,12 @@ fn app_in_play() -> App {
 // The rest of the balls go along the top and bottom boards, so the rival takes one point.
 fn app_after_end() -> App {
   var app = app_in_play()
-  while app.contest.end.thrower() is some(side) {
-    card = app.contest.end.cards(side).last() else panic("the thrower has no cards")
-    app.contest.play(side, straight(if side is :you { 0 } else { 8 }, card))
-  }
-
+  throw_away_the_rest(edit app.contest)
   app
 }
 
 test "each side has its own cards and distances, and the player's choices follow" {
-  expect lines_of(app_in_play()) == [
+  expect sidebar_lines(app_in_play()) == [
     "● You",
     "score     0",
     "cards     4 5 6 7 8 ·",
@@ -54,7 +55,7 @@ test "each side has its own cards and distances, and the player's choices follow
 }
 
 test "each side has its own score, and its nearest four distances" {
-  expect lines_of(app_after_end()) == [
+  expect sidebar_lines(app_after_end()) == [
     "● You",
     "score     0",
     "cards     · · · · · ·",
@@ -71,10 +72,10 @@ test "each side has its own score, and its nearest four distances" {
 }
 
 test "the counts of help are under your distances, and leave room for the choices" {
-  lines = lines_of(App { ..app_in_play(), hint_count: 12, retry_count: 3 })
+  lines = sidebar_lines(App { ..app_in_play(), hint_count: 12, retry_count: 3 })
   expect lines[3..7] == ["distance² 8", "hints     12", "retries   3", ""]
   expect lines.last() == "v         to first hit"
-  expect lines_of(App { ..app_in_play(), retry_count: 1 })[3..6]
+  expect sidebar_lines(App { ..app_in_play(), retry_count: 1 })[3..6]
     == ["distance² 8", "retries   1", ""]
 }
 
@@ -84,14 +85,14 @@ test "the choices follow the plan" {
   app.pick_card(8)
   app.switch_delivery()
   app.shows_outcome = true
-  expect lines_of(app).last_items(4)
+  expect sidebar_lines(app).last_items(4)
     == ["d         ↗ up", "4 to 9    card 8", "l         lob", "v         whole outcome"]
 }
 
 test "only the card that's picked stands out" {
   var app = app_in_play()
   app.pick_card(7)
-  marked = frame_of(app).runs().flat_map(runs => runs.filter(run => run.style.reverse))
+  marked = sidebar_frame(app).runs().flat_map(runs => runs.filter(run => run.style.reverse))
   expect marked.map(run => (run.text, run.style.color)) == [("7", picture.color_of(:steel(:you)))]
 }
 
@@ -103,8 +104,4 @@ test "in a replay, the distances are those of the scene on the screen" {
 
   for _ in 0..5 { app.advance_replay() }
   expect distance_lines(app) == ["distance² 8", "distance² 4 18"]
-}
-
-fn distance_lines(app: App) -> List<Text> {
-  lines_of(app).filter(line => line.starts_with("distance²"))
 }

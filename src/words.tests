@@ -1,5 +1,6 @@
 import ./grid { Square }
 import ./ground { Ground, GroundNumber }
+import ./moves { roll_the_rest }
 import ./pitch { Pitch }
 import ./sketch { at, pitch_of, straight }
 import ./throw { Direction, Strength, Throw }
@@ -149,11 +150,7 @@ test opening {
 // Each side rolls its cards along one row, strongest first. The jack is at (7, 4).
 fn finished_end(your_row: Int, rivals_row: Int) -> Contest {
   var contest = Contest.on(1, Ground.smooth(at(7, 4)), :regular)
-  while contest.end.thrower() is some(side) {
-    card = contest.end.cards(side).last() else panic("the thrower has no cards")
-    contest.play(side, straight(if side is :you { your_row } else { rivals_row }, card))
-  }
-
+  roll_the_rest(edit contest, (side, _) => if side is :you { your_row } else { rivals_row })
   contest
 }
 

@@ -1,6 +1,7 @@
 // Setting up a throw, and its preview.
 import ../grid { Square }
 import ../motion
+import ../moves { after_drawn_throws, drawn_throw }
 import ../sketch { at, lines_of, seen_on }
 import ../throw { Direction, Throw }
 import ./keys { down, enter, left, right, skip_ball, up }
@@ -79,12 +80,8 @@ test "wherever the start is put, every ball is drawn where it lies or would stop
   direction: Direction,
 ) {
   var player = Player.with_jack(jack.column, jack.row)
-  edit contest = player.app.contest
-  for choice in choices {
-    side = contest.end.thrower() else panic("the end stopped early")
-    throws = contest.end.throws(side)
-    contest.play(side, throws[choice % throws.size])
-  }
+  drawn = after_drawn_throws(player.app.contest.end, choices)
+  for turn in drawn.turns { player.app.contest.play(turn.side, turn.throw) }
 
   _ = player.watch()
   player.app.plan.strength = player.app.contest.end.cards(:you).last() else panic("no card is left")
@@ -107,8 +104,7 @@ test "a throw does what its preview showed" (choices: [u16; 3]) {
   var player = Player.against(:novice)
   for choice in choices {
     _ = player.watch()
-    throws = player.app.contest.end.throws(:you)
-    player.app.plan = throws[choice % throws.size]
+    player.app.plan = drawn_throw(player.app.contest.end, :you, choice)
     scenes = player.app.preview() else panic("there's no preview")
     _ = player.press(enter + skip_ball)
     expect player.app.contest.end.pitch == scenes.last()?.pitch

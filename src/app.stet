@@ -27,7 +27,7 @@ pub type Hint = unasked | showing | changed
 
 pub data App {
   // The rival that the player has chosen, which plays the next end to start.
-  level: Level = :regular,
+  chosen_rival: Level = :regular,
   contest: Contest,
   stage: Stage = :choosing,
   // The throw that the player is setting up.
@@ -54,20 +54,21 @@ const first_plan = Throw {
 
 pub fn App.new() -> App { App { contest: Contest.new(1, :regular) } }
 
-pub fn App.change_level(edit self, by_steps: Int) {
-  @level = Level.all[(Int(@level) + by_steps).floor_mod(Level.all.size)]
+pub fn App.change_rival(edit self, by_steps: Int) {
+  @chosen_rival = Level.all[(Int(@chosen_rival) + by_steps).floor_mod(Level.all.size)]
 }
 
 // The grounds go round, from the last to the first.
 pub fn App.change_ground(edit self, by_steps: Int) {
   number = (@contest.ground_number - 1 + by_steps).floor_mod(ground.ground_count) + 1
-  @contest = Contest.new(number, @level)
+  @contest = Contest.new(number, @chosen_rival)
 }
 
 pub fn App.start_match(edit self) {
-  claim @contest.level() == old @level and @contest.ground_number == old @contest.ground_number
+  claim @contest.rival_of_end() == old @chosen_rival
+    and @contest.ground_number == old @contest.ground_number
 
-  @contest = Contest.new(@contest.ground_number, @level)
+  @contest = Contest.new(@contest.ground_number, @chosen_rival)
   @stage = :at_rest
 }
 
@@ -78,9 +79,9 @@ pub fn App.is_match_under_way(self) -> Bool {
 
 // The next ground is offered, since the same one could be won by repeating the same keys.
 pub fn App.choose_again(edit self) {
-  claim @level == old @level
+  claim @chosen_rival == old @chosen_rival
 
-  self = App { level: @level, contest: @contest, shows_outcome: @shows_outcome }
+  self = App { chosen_rival: @chosen_rival, contest: @contest, shows_outcome: @shows_outcome }
   @change_ground(1)
 }
 
@@ -167,13 +168,13 @@ pub fn App.let_rival_throw(edit self) {
   claim if old @contest.end.thrower() == :rival {
     @stage is :throwing(playback, next)
       and next.end.turns.last() is some(turn)
-      and turn.throw == rival.choose(old @contest.end, :rival, (old @contest).level())
+      and turn.throw == rival.choose(old @contest.end, :rival, (old @contest).rival_of_end())
       and playback.scenes == film.scenes(turn)
-      and next.levels == old @contest.levels
+      and next.rivals == old @contest.rivals
   }
 
   if @contest.end.thrower() == :rival {
-    @begin_throw(:rival, rival.choose(@contest.end, :rival, @contest.level()))
+    @begin_throw(:rival, rival.choose(@contest.end, :rival, @contest.rival_of_end()))
   }
 }
 
@@ -253,10 +254,10 @@ pub fn App.playback(self) -> read Playback? {
 
 pub fn App.start_next_end(edit self) {
   // The chosen rival plays the new end and stays chosen, and the earlier ends keep theirs.
-  claim @contest.level() == old @level and @level == old @level
-  claim @contest.levels == old @contest.levels + [@level]
+  claim @contest.rival_of_end() == old @chosen_rival and @chosen_rival == old @chosen_rival
+  claim @contest.rivals == old @contest.rivals + [@chosen_rival]
 
-  @contest.start_next_end(@level)
+  @contest.start_next_end(@chosen_rival)
   @plan = first_plan
 }
 
@@ -266,8 +267,8 @@ pub fn App.contest_shown(self) -> read Contest {
 }
 
 // The rival that's been chosen for the next end, or else the one whose end is on the screen.
-pub fn App.level_shown(self) -> Level {
-  if @is_between_ends() { @level } else { @contest_shown().level() }
+pub fn App.rival_shown(self) -> Level {
+  if @is_between_ends() { @chosen_rival } else { @contest_shown().rival_of_end() }
 }
 
 pub fn App.can_look_back(self) -> Bool {
@@ -313,15 +314,15 @@ pub fn App.take_back(edit self) {
 
   // The rival that played that end comes back, and no later choice is left over.
   claim old @stage is :looking_back(was, _)
-    and @contest.level() == (old @contest).levels[was.place.end]
-    and @level == @contest.level()
+    and @contest.rival_of_end() == (old @contest).rivals[was.place.end]
+    and @chosen_rival == @contest.rival_of_end()
 
   :looking_back(look, _) = replace(edit @stage, :at_rest) else panic("no look back is open")
 
   // This comes from the match, since the screen may be showing the champion's choice.
   @plan = @contest.end_at(look.place.end).turns[look.place.throws].throw
   @contest = @contest.rewound(look.place)
-  @level = @contest.level()
+  @chosen_rival = @contest.rival_of_end()
   @is_replay_over = false
   @hint = :unasked
   @retry_count += 1

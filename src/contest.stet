@@ -13,9 +13,9 @@ pub type Contest {
   pub readonly earlier_ends: List<End>,
   pub readonly end: End,
   // The rival of each end so far, including this one.
-  pub readonly levels: List<Level>,
+  pub readonly rivals: List<Level>,
 }
-  claim @levels.size == @earlier_ends.size + 1
+  claim @rivals.size == @earlier_ends.size + 1
   // No end is started once a side has won.
   claim banked(@earlier_ends, :you) < 7 and banked(@earlier_ends, :rival) < 7
 
@@ -34,20 +34,20 @@ spec fn worth(lead: Lead?, side: Side) -> Int {
 pub fn Contest.new(ground_number: GroundNumber, level: Level) -> Contest {
   claim result.ground_number == ground_number and result.earlier_ends.is_empty()
   claim result.end == End.new(Ground.new(ground_number, 1), :you)
-  claim result.level() == level
+  claim result.rival_of_end() == level
 
   Contest.on(ground_number, Ground.new(ground_number, 1), level)
 }
 
 // A match whose first end is played on this ground.
 pub fn Contest.on(ground_number: GroundNumber, first: Ground, level: Level) -> Contest {
-  Contest { ground_number, earlier_ends: [], end: End.new(first, :you), levels: [level] }
+  Contest { ground_number, earlier_ends: [], end: End.new(first, :you), rivals: [level] }
 }
 
 pub fn Contest.end_number(self) -> Int { @earlier_ends.size + 1 }
 
 // The rival that plays this end, or that played it if it's over.
-pub fn Contest.level(self) -> Level { @levels[@earlier_ends.size] }
+pub fn Contest.rival_of_end(self) -> Level { @rivals[@earlier_ends.size] }
 
 pub fn Contest.is_end_over(self) -> Bool { @end.thrower() is none }
 
@@ -85,7 +85,7 @@ pub fn Contest.play(edit self, side: Side, throw: Throw) {
   proved require @end.allows(side, throw)
   claim @end.turns == old @end.turns + [Turn { side, throw, before: old @end.pitch }]
   claim @earlier_ends == old @earlier_ends and @ground_number == old @ground_number
-  claim @levels == old @levels
+  claim @rivals == old @rivals
 
   // Rewinding undoes the throw, and every earlier place still rewinds to what it did.
   claim @keeps_past_of(old self)
@@ -108,14 +108,14 @@ pub fn Contest.start_next_end(edit self, level: Level) {
     none => @end.opener != old @end.opener
   }
 
-  claim @levels == old @levels + [level]
+  claim @rivals == old @rivals + [level]
   claim @keeps_past_of(old self)
 
   lead = measure.lead(@end.pitch)
   opener = lead?.side else @end.opener.other()
   next = End.new(Ground.new(@ground_number, @end_number() + 1), opener)
   @earlier_ends.push(replace(edit @end, next))
-  @levels.push(level)
+  @rivals.push(level)
 }
 
 // A point in a match: an end, counted from 0, and how many throws it had had. A throw is known by
@@ -153,7 +153,7 @@ pub fn Contest.rewound(self, place: Place) -> Contest {
     ground_number: @ground_number,
     earlier_ends: @earlier_ends[..place.end],
     end: @end_at(place.end).rewound(place.throws),
-    levels: @levels[..place.end + 1],
+    rivals: @rivals[..place.end + 1],
   }
 }
 

@@ -6,7 +6,7 @@ import ./sketch { at, straight }
 // A match on smooth gravel in which you have these points already, and open the end.
 fn contest_at(points: Int) -> Contest {
   end = End.new(Ground.smooth(at(7, 4)), :you)
-  Contest { ground_number: 1, earlier_ends: [end_worth(points)], end, levels: [:regular, :regular] }
+  Contest { ground_number: 1, earlier_ends: [end_worth(points)], end, rivals: [:regular, :regular] }
 }
 
 // A finished end in which this many of your balls lie near the jack, and the rest by the boards.
@@ -46,8 +46,8 @@ test "each end keeps the rival that it was started with" {
   var contest = contest_at(2)
   throw_away_the_rest(edit contest)
   contest.start_next_end(:champion)
-  expect contest.level() == :champion
-  expect contest.rewound(Place { end: 1, throws: 12 }).level() == :regular
+  expect contest.rival_of_end() == :champion
+  expect contest.rewound(Place { end: 1, throws: 12 }).rival_of_end() == :regular
 }
 
 test "every end is laid out for the ground that was chosen" (number: GroundNumber) {

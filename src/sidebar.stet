@@ -17,7 +17,7 @@ pub fn show(app: App) {
   ui.column(width: :fill, gap: 1, padding: (0, 1), () => {
     if app.stage is :choosing { return show_menu(app) }
     show_side(app, :you, "You")
-    show_side(app, :rival, "Rival: {app.level_shown().title}")
+    show_side(app, :rival, "Rival: {app.rival_shown().title}")
     if app.is_turn_of(:you) { show_choices(app) }
     if app.is_between_ends() { show_next_end_keys() }
     if app.stage is :looking_back(look, _) and not look.asks_to_take_back { show_look_back_keys() }
@@ -28,14 +28,14 @@ fn show_menu(app: App) {
   ui.column(() => {
     show_field("↑ ↓", [Run { text: "Rival", style: Style { bold: true } }])
     for level in Level.all {
-      is_chosen = level == app.level
+      is_chosen = level == app.chosen_rival
       ui.label("{if is_chosen { "▸" } else { " " }} {level.title}", style: Style {
         bold: is_chosen,
       })
     }
   })
 
-  ui.text("The {app.level.name} {app.level.habit}.")
+  ui.text("The {app.chosen_rival.name} {app.chosen_rival.habit}.")
   show_field("← →", [
     Run { text: "Ground {app.contest.ground_number}", style: Style { bold: true } },
   ])

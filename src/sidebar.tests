@@ -23,7 +23,7 @@ fn app_in_play() -> App {
   contest.play(:you, straight(2, 9))
   contest.play(:rival, straight(1, 4))
   contest.play(:rival, straight(4, 6))
-  App { level: :champion, contest, stage: :at_rest }
+  App { chosen_rival: :champion, contest, stage: :at_rest }
 }
 
 // The rest of the balls go along the top and bottom boards, so the rival takes one point.

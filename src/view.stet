@@ -186,7 +186,7 @@ fn live_caption(playback: Playback) -> Text {
 
 fn handle_keys(edit app: App) {
   // Apart from taking throws back, the choice of rival never changes in an end or a won match.
-  claim if app.level != old app.level
+  claim if app.chosen_rival != old app.chosen_rival
       and not ((old app).asks_to_take_back() and ui.is_pressed(:char('y')) returned true) {
     old app.stage is :choosing
       or (old app.contest.end.thrower() is none
@@ -274,7 +274,7 @@ fn handle_resting_keys(edit app: App) {
       app.start_replay()
     }
     none => {
-      handle_level_keys(edit app)
+      handle_rival_keys(edit app)
 
       // This isn't Space, or a late attempt to skip the last throw would sweep its result away.
       if ui.is_pressed(:char('n'), help: "next end") { app.start_next_end() }
@@ -288,16 +288,16 @@ fn is_due(timer: Str, delay: Duration, help: Str) -> Bool {
 }
 
 // The sidebar lists these keys, in the menu and between ends.
-fn handle_level_keys(edit app: App) {
+fn handle_rival_keys(edit app: App) {
   // They change nothing but the choice of rival.
-  claim app == App { ..old app, level: app.level }
+  claim app == App { ..old app, chosen_rival: app.chosen_rival }
 
-  if ui.is_pressed(:up) { app.change_level(-1) }
-  if ui.is_pressed(:down) { app.change_level(1) }
+  if ui.is_pressed(:up) { app.change_rival(-1) }
+  if ui.is_pressed(:down) { app.change_rival(1) }
 }
 
 fn handle_choosing_keys(edit app: App) {
-  handle_level_keys(edit app)
+  handle_rival_keys(edit app)
   if ui.is_pressed(:left) { app.change_ground(-1) }
   if ui.is_pressed(:right) { app.change_ground(1) }
   if ui.is_pressed(:enter, help: "play") { app.start_match() }

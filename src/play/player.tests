@@ -60,7 +60,7 @@ pub fn Player.hesitate(edit self) -> Text {
 
 // This works in the menu and between ends.
 pub fn Player.choose_rival(edit self, level: Level) {
-  while @app.level != level { _ = @press(down) }
+  while @app.chosen_rival != level { _ = @press(down) }
 }
 
 // Sets this throw up by the keys, starting from the top left square.

@@ -166,7 +166,7 @@ test "taking back a throw from after a change of rival keeps the change" {
   _ = player.watch()
   screen = player.press("b{up}{down}{right}{enter}y")
   expect screen.contains("· end 2 ·") and fields(screen, "retries") == ["1"]
-  expect rival_on(screen) == "Novice" and player.app.level == :novice
+  expect rival_on(screen) == "Novice" and player.app.chosen_rival == :novice
 }
 
 // The model is a copy of the whole program's state, made just before each throw of the player's.
@@ -198,7 +198,10 @@ test "taking back restores all but the counts, and the same throws then give the
   expect player.app == App { ..then, retry_count: 1 }
 
   for (_, later) in saved[chosen..] {
-    while not player.watch().contains("enter throw") { player.start_end_against(later.level) }
+    while not player.watch().contains("enter throw") {
+      player.start_end_against(later.chosen_rival)
+    }
+
     player.app.plan = later.plan
     expect player.app == App { ..later, retry_count: 1 }
     _ = player.press(enter + skip_ball)
@@ -207,7 +210,7 @@ test "taking back restores all but the counts, and the same throws then give the
   // The first run may have stopped after the rival opened another end.
   _ = player.watch()
   if player.app.contest.end_number() < finished.end_number() {
-    player.start_end_against(finished.level())
+    player.start_end_against(finished.rival_of_end())
   }
 
   _ = player.watch()

@@ -7,6 +7,7 @@ import ./grid { Square }
 import ./ground
 import ./look_back { LookBack }
 import ./pitch { Side }
+import ./replay { Replay }
 import ./rival { Level }
 import ./throw { Delivery, Direction, Strength, Throw }
 
@@ -18,7 +19,7 @@ pub type Stage =
   // The match as it will be is kept aside, so that the score doesn't give the throw away.
   | throwing(Playback, Contest)
   // The match is over, and its decisive throw is being shown again.
-  | replaying(Playback, Turn)
+  | replaying(Replay)
   // An earlier throw is on the screen, and the stage that was there waits.
   | looking_back(LookBack, Stage)
 
@@ -36,8 +37,6 @@ pub data App {
   shows_outcome: Bool = false,
   shows_rules: Bool = false,
   asks_to_quit: Bool = false,
-  // Whether the replay's captions have given way to the result.
-  is_replay_over: Bool = false,
   hint: Hint = :unasked,
   // This is only for hints, so that looking back doesn't make it forget this turn's.
   adviser: Adviser = Adviser.new(),
@@ -220,34 +219,29 @@ pub fn App.finish_throw(edit self) {
 
 pub fn App.start_replay(edit self) {
   // The replay is the film of the decisive throw, and ends as that throw really left the balls.
-  claim @stage is :replaying(playback, shown)
-    and shown == @contest.decisive_turn()
-    and playback.scenes == film.scenes(shown)
-    and playback.position == 0
-  claim @stage is :replaying(playback, shown) and every index, made in @contest.end.turns {
-    if made == shown {
-      playback.scenes.last()?.pitch == @contest.end.lie_after(index + 1)
+  claim @stage is :replaying(replay)
+    and replay.turn == @contest.decisive_turn()
+    and replay.playback.scenes == film.scenes(replay.turn)
+    and replay.playback.position == 0
+  claim @stage is :replaying(replay) and every index, made in @contest.end.turns {
+    if made == replay.turn {
+      replay.playback.scenes.last()?.pitch == @contest.end.lie_after(index + 1)
     }
   }
 
   turn = @contest.decisive_turn() else panic("a match that's been won has a decisive throw")
-  @stage = :replaying(Playback.new(turn), turn)
-  @is_replay_over = false
+  @stage = :replaying(Replay.new(turn))
 }
 
-// The result takes the place of the last scene's caption, but waits a step if that's a hit.
 pub fn App.advance_replay(edit self) {
-  if edit @stage is :replaying(playback, _) {
-    was_finished = playback.is_finished()
-    playback.advance()
-    @is_replay_over = was_finished or (playback.is_finished() and not playback.current().is_hit())
-  }
+  if edit @stage is :replaying(replay) { replay.advance() }
 }
 
 // The film that's on the screen, if there is one.
 pub fn App.playback(self) -> read Playback? {
   match @stage {
-    :throwing(playback, _) | :replaying(playback, _) => playback
+    :throwing(playback, _) => playback
+    :replaying(replay) => replay.playback
     :choosing | :at_rest | :looking_back(_, _) => none
   }
 }
@@ -274,7 +268,7 @@ pub fn App.rival_shown(self) -> Level {
 pub fn App.can_look_back(self) -> Bool {
   is_calm = match @stage {
     :at_rest => not @is_turn_of(:rival)
-    :replaying(_, _) => true
+    :replaying(_) => true
     :choosing | :throwing(_, _) | :looking_back(_, _) => false
   }
 
@@ -323,7 +317,6 @@ pub fn App.take_back(edit self) {
   @plan = @contest.end_at(look.place.end).turns[look.place.throws].throw
   @contest = @contest.rewound(look.place)
   @chosen_rival = @contest.rival_of_end()
-  @is_replay_over = false
   @hint = :unasked
   @retry_count += 1
 }

@@ -45,8 +45,8 @@ fn show_side(app: App, side: Side, name: Str) {
   color = picture.color_of(:steel(side))
   contest = app.contest_shown()
   score = contest.score(side)
-  pitch = if app.stage is :replaying(playback, _) {
-    playback.current().pitch
+  pitch = if app.stage is :replaying(replay) {
+    replay.playback.current().pitch
   } else {
     contest.end.pitch
   }

@@ -1,7 +1,7 @@
 import ./contest { Contest }
-import ./film { Playback }
 import ./ground { Ground }
 import ./moves { throw_away_the_rest }
+import ./replay { Replay }
 import ./sketch { at, straight }
 
 fn sidebar_frame(app: App) -> tui.Frame {
@@ -99,7 +99,7 @@ test "only the card that's picked stands out" {
 test "in a replay, the distances are those of the scene on the screen" {
   var app = app_after_end()
   turn = app.contest.end.turns[2]
-  app.stage = :replaying(Playback.new(turn), turn)
+  app.stage = :replaying(Replay.new(turn))
   expect distance_lines(app) == ["distance² 8", "distance² 18"]
 
   for _ in 0..5 { app.advance_replay() }

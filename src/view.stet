@@ -4,15 +4,16 @@ import extra/term_ui as ui
 import extra/tui { Style }
 import ./app { App }
 import ./contest { Contest, points_to_win }
-import ./end { Turn }
 import ./film { Playback }
 import ./look_back { LookBack }
 import ./measure
 import ./picture
 import ./pitch { Side }
+import ./replay { Replay }
 import ./rules
 import ./sidebar
 import ./words
+import ./end
 
 const min_columns = 80
 const min_rows = 24
@@ -131,7 +132,7 @@ fn commentary(app: App) -> (Text, Text) {
       "There's no aim and no luck: only the numbers count.",
     )
     :throwing(playback, _) => (live_caption(playback), "")
-    :replaying(playback, turn) => replay_commentary(app, playback, turn)
+    :replaying(replay) => replay_commentary(replay, app.contest)
     :at_rest => resting_commentary(app)
     :looking_back(look, _) => look_back_commentary(look, app.contest)
   }
@@ -153,14 +154,15 @@ fn look_back_commentary(look: LookBack, contest: Contest) -> (Text, Text) {
   (story, words.position(contest, look.place))
 }
 
-fn replay_commentary(app: App, playback: Playback, turn: Turn) -> (Text, Text) {
+fn replay_commentary(replay: Replay, contest: Contest) -> (Text, Text) {
+  Replay { turn, playback, is_over } = replay
   scene = playback.current()
-  if not app.is_replay_over {
+  if not is_over {
     return (words.caption(scene), "Replay of the decisive throw")
   }
 
   story = "{words.summary(turn, playback.scenes)} {words.standing(measure.lead(scene.pitch))}"
-  (story, "That throw decided it. {words.result(app.contest)}")
+  (story, "That throw decided it. {words.result(contest)}")
 }
 
 fn resting_commentary(app: App) -> (Text, Text) {
@@ -200,9 +202,9 @@ fn handle_keys(edit app: App) {
       if ui.after("scene {playback.position}", delay) { return app.advance_throw() }
       if ui.is_pressed(:char(' '), help: "skip") { app.finish_throw() }
     }
-    :replaying(playback, _) => {
+    :replaying(Replay { playback, is_over, .. }) => {
       delay = if playback.is_at_key_scene() { replay_key_scene_time } else { replay_scene_time }
-      if not app.is_replay_over and is_due("replay {playback.position}", delay, "step") {
+      if not is_over and is_due("replay {playback.position}", delay, "step") {
         return app.advance_replay()
       }
 

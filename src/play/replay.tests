@@ -1,7 +1,8 @@
 // The replay of the decisive throw, and the way on to a new match.
 import ../end { Turn }
-import ../film { Playback }
+import ../film
 import ../measure
+import ../replay { Replay }
 import ../sketch { lines_of, seen_on, without_rough }
 import ../words
 import ./keys { enter, skip_pause }
@@ -62,7 +63,7 @@ test "a replay that ends in a wedge says that its last 1 is lost, and then gives
   thrower = Player.before_wedge().app
   turn = Turn { side: :you, throw: thrower.plan, before: thrower.contest.end.pitch }
   var player = Player.after_win()
-  player.app.stage = :replaying(Playback.new(turn), turn)
+  player.app.stage = :replaying(Replay.new(turn))
   screens = player.watch_film()
   [wedge, verdict] = screens.last_items(2) else panic("the replay is too short")
   expect wedge.contains("Your ball wedges between two balls, and its last 1 is lost.")

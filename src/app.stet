@@ -3,13 +3,13 @@ import ./adviser { Adviser }
 import ./contest { Contest }
 import ./end { Turn }
 import ./film { Playback, Scene }
-import ./grid { Square }
 import ./ground
 import ./look_back { LookBack }
 import ./pitch { Side }
 import ./replay { Replay }
 import ./rival { Level }
-import ./throw { Delivery, Direction, Strength, Throw }
+import ./setup { Setup, first_plan }
+import ./throw { Strength, Throw }
 
 pub type Stage =
   // The player is choosing a rival and a ground.
@@ -23,32 +23,20 @@ pub type Stage =
   // An earlier throw is on the screen, and the stage that was there waits.
   | looking_back(LookBack, Stage)
 
-// Whether the player has had a hint in this turn, and has changed the throw since.
-pub type Hint = unasked | showing | changed
-
 pub data App {
   // The rival that the player has chosen, which plays the next end to start.
   chosen_rival: Level = :regular,
   contest: Contest,
   stage: Stage = :choosing,
-  // The throw that the player is setting up.
-  plan: Throw = first_plan,
+  setup: Setup = Setup { plan: first_plan },
   // Whether the preview goes on past the first hit.
   shows_outcome: Bool = false,
   shows_rules: Bool = false,
   asks_to_quit: Bool = false,
-  hint: Hint = :unasked,
   // This is only for hints, so that looking back doesn't make it forget this turn's.
   adviser: Adviser = Adviser.new(),
   hint_count: Int = 0,
   retry_count: Int = 0,
-}
-
-const first_plan = Throw {
-  start: Square { column: 0, row: 4 },
-  direction: :straight,
-  strength: 6,
-  delivery: :roll,
 }
 
 pub fn App.new() -> App { App { contest: Contest.new(1, :regular) } }
@@ -68,6 +56,12 @@ pub fn App.start_match(edit self) {
     and @contest.ground_number == old @contest.ground_number
 
   @contest = Contest.new(@contest.ground_number, @chosen_rival)
+  @begin_turn(first_plan)
+}
+
+// Every turn begins here, so none is left with the last one's hint. So does the wait after an end.
+fn App.begin_turn(edit self, plan: Throw) {
+  @setup = Setup { plan }
   @stage = :at_rest
 }
 
@@ -93,61 +87,30 @@ pub fn App.is_between_ends(self) -> Bool {
   @stage is :at_rest and @contest.is_end_over() and @contest.winner() is none
 }
 
-// A hint stays on the screen until the throw really changes.
-fn App.change_plan(edit self, plan: Throw) {
-  if @hint is :showing and plan != @plan { @hint = :changed }
-  @plan = plan
-}
-
-pub fn App.move_start(edit self, right: Int, down: Int) {
-  if @plan.start.shifted(right, down) is some(square) and square.is_start() {
-    @change_plan(Throw { ..@plan, start: square })
-  }
-}
-
-pub fn App.turn_direction(edit self) {
-  direction: Direction = match @plan.direction {
-    :straight => :up
-    :up => :down
-    :down => :straight
-  }
-
-  @change_plan(Throw { ..@plan, direction })
-}
-
-pub fn App.switch_delivery(edit self) {
-  delivery: Delivery = match @plan.delivery {
-    :roll => :lob
-    :lob => :roll
-  }
-
-  @change_plan(Throw { ..@plan, delivery })
-}
-
 pub fn App.pick_card(edit self, card: Strength) {
-  if @contest.end.holds_card(:you, card) { @change_plan(Throw { ..@plan, strength: card }) }
+  if @contest.end.holds_card(:you, card) { @setup.pick_card(card) }
 }
 
 pub fn App.give_hint(edit self) {
   // A hint is always a throw that the player may make, and it isn't thrown.
   claim if (old self).is_turn_of(:you) {
-    @contest.end.allows(:you, @plan) and @plan == rival.choose(@contest.end, :you, :champion)
+    @contest.end.allows(:you, @setup.plan)
+      and @setup.plan == rival.choose(@contest.end, :you, :champion)
   }
 
   claim @contest == old @contest and @stage == old @stage
 
   if not @is_turn_of(:you) { return }
-  if @hint is :unasked { @hint_count += 1 }
-  @plan = @adviser.throw_for(@contest.end)
-  @hint = :showing
+  if @setup.hint is :unasked { @hint_count += 1 }
+  @setup = Setup { plan: @adviser.throw_for(@contest.end), hint: :showing }
 }
 
 // What the planned throw would do, or none if it can't be made now.
 pub fn App.preview(self) -> List<Scene>? {
-  claim (result is not none) == (@stage is :at_rest and @contest.end.allows(:you, @plan))
+  claim (result is not none) == (@stage is :at_rest and @contest.end.allows(:you, @setup.plan))
 
-  if not (@is_turn_of(:you) and @contest.end.allows(:you, @plan)) { return none }
-  film.scenes(Turn { side: :you, throw: @plan, before: @contest.end.pitch })
+  if not (@is_turn_of(:you) and @contest.end.allows(:you, @setup.plan)) { return none }
+  film.scenes(Turn { side: :you, throw: @setup.plan, before: @contest.end.pitch })
 }
 
 // Nothing happens if a ball is on the starting square, which the screen says.
@@ -159,7 +122,7 @@ pub fn App.throw_as_planned(edit self) {
       and next.end.pitch == shown.last()?.pitch
   }
 
-  if @contest.end.allows(:you, @plan) { @begin_throw(:you, @plan) }
+  if @contest.end.allows(:you, @setup.plan) { @begin_throw(:you, @setup.plan) }
 }
 
 pub fn App.let_rival_throw(edit self) {
@@ -185,7 +148,6 @@ fn App.begin_throw(edit self, side: Side, throw: Throw) {
   var next = @contest
   next.play(side, throw)
   @stage = :throwing(playback, next)
-  @hint = :unasked
 }
 
 pub fn App.advance_throw(edit self) {
@@ -213,8 +175,7 @@ pub fn App.finish_throw(edit self) {
 
   :throwing(_, next) = replace(edit @stage, :at_rest) else panic("no throw is under way")
   @contest = next
-  cards = @contest.end.cards(:you)
-  if cards.min_by(card => (card - @plan.strength).abs()) is some(card) { @plan.strength = card }
+  @begin_turn(@setup.plan_with_nearest(@contest.end.cards(:you)))
 }
 
 pub fn App.start_replay(edit self) {
@@ -252,7 +213,7 @@ pub fn App.start_next_end(edit self) {
   claim @contest.rivals == old @contest.rivals + [@chosen_rival]
 
   @contest.start_next_end(@chosen_rival)
-  @plan = first_plan
+  @begin_turn(first_plan)
 }
 
 // The match whose end, scores and cards are on the screen.
@@ -302,7 +263,7 @@ pub fn App.asks_to_take_back(self) -> Bool {
 pub fn App.take_back(edit self) {
   claim old @stage is :looking_back(was, _)
     and @contest == (old @contest).rewound(was.place)
-    and @plan == (old @contest).end_at(was.place.end).turns[was.place.throws].throw
+    and @setup.plan == (old @contest).end_at(was.place.end).turns[was.place.throws].throw
   claim @stage is :at_rest
   claim @hint_count == old @hint_count and @retry_count == old @retry_count + 1
 
@@ -314,9 +275,9 @@ pub fn App.take_back(edit self) {
   :looking_back(look, _) = replace(edit @stage, :at_rest) else panic("no look back is open")
 
   // This comes from the match, since the screen may be showing the champion's choice.
-  @plan = @contest.end_at(look.place.end).turns[look.place.throws].throw
+  made = @contest.end_at(look.place.end).turns[look.place.throws].throw
   @contest = @contest.rewound(look.place)
   @chosen_rival = @contest.rival_of_end()
-  @hint = :unasked
   @retry_count += 1
+  @begin_turn(made)
 }

@@ -74,13 +74,13 @@ fn card_runs(app: App, side: Side, card: Int) -> List<Run> {
     return [Run { text: "· ", style: muted }]
   }
 
-  is_picked = side is :you and app.is_turn_of(:you) and card == app.plan.strength
+  is_picked = side is :you and app.is_turn_of(:you) and card == app.setup.plan.strength
   style = Style { color: picture.color_of(:steel(side)), reverse: is_picked }
   [Run { text: "{card}", style }, Run { text: " " }]
 }
 
 fn show_choices(app: App) {
-  plan = app.plan
+  plan = app.setup.plan
   ui.column(() => {
     ui.label("Your throw", style: Style { bold: true })
     show_field("arrows", [Run { text: "starting square" }])

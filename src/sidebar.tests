@@ -81,9 +81,9 @@ test "the counts of help are under your distances, and leave room for the choice
 
 test "the choices follow the plan" {
   var app = app_in_play()
-  app.turn_direction()
+  app.setup.turn_direction()
   app.pick_card(8)
-  app.switch_delivery()
+  app.setup.switch_delivery()
   app.shows_outcome = true
   expect sidebar_lines(app).last_items(4)
     == ["d         ↗ up", "4 to 9    card 8", "l         lob", "v         whole outcome"]

@@ -120,7 +120,7 @@ fn show_pitch(app: App) {
       none => picture.draw_pitch(edit frame, pitch)
     }
 
-    if app.is_turn_of(:you) { picture.draw_start(edit frame, pitch, shown, app.plan) }
+    if app.is_turn_of(:you) { picture.draw_start(edit frame, pitch, shown, app.setup.plan) }
   })
 }
 
@@ -167,7 +167,12 @@ fn replay_commentary(replay: Replay, contest: Contest) -> (Text, Text) {
 
 fn resting_commentary(app: App) -> (Text, Text) {
   contest = app.contest
-  news = if app.hint is :showing { words.hint(app.plan) } else { words.news(contest.end) }
+  news = if app.setup.hint is :showing {
+    words.hint(app.setup.plan)
+  } else {
+    words.news(contest.end)
+  }
+
   if app.preview() is some(scenes) { return (news, words.forecast(scenes, app.shows_outcome)) }
 
   prompt: Text = match contest.end.thrower() {
@@ -307,12 +312,12 @@ fn handle_choosing_keys(edit app: App) {
 
 // The sidebar lists these keys beside what they change.
 fn handle_planning_keys(edit app: App) {
-  if ui.is_pressed(:up) { app.move_start(0, -1) }
-  if ui.is_pressed(:down) { app.move_start(0, 1) }
-  if ui.is_pressed(:left) { app.move_start(-1, 0) }
-  if ui.is_pressed(:right) { app.move_start(1, 0) }
-  if ui.is_pressed(:char('d')) { app.turn_direction() }
-  if ui.is_pressed(:char('l')) { app.switch_delivery() }
+  if ui.is_pressed(:up) { app.setup.move_start(0, -1) }
+  if ui.is_pressed(:down) { app.setup.move_start(0, 1) }
+  if ui.is_pressed(:left) { app.setup.move_start(-1, 0) }
+  if ui.is_pressed(:right) { app.setup.move_start(1, 0) }
+  if ui.is_pressed(:char('d')) { app.setup.turn_direction() }
+  if ui.is_pressed(:char('l')) { app.setup.switch_delivery() }
   if ui.is_pressed(:char('v')) { app.shows_outcome = not app.shows_outcome }
   for card in end.all_cards {
     if ui.is_pressed(:char(Char(u8('0' + card)))) { app.pick_card(card) }

@@ -25,7 +25,7 @@ test "h sets up the champion's throw, and counts once in a turn" {
   hinted = player.press("h")
   expect footer(hinted)[0] == "Hint: roll the 4." and fields(hinted, "hints") == ["1"]
   expect footer(hinted)[1] == "Your ball stops at distance² 2."
-  expect player.app.plan == Throw { ..straight(7, 4), start: at(1, 7) }
+  expect player.app.setup.plan == Throw { ..straight(7, 4), start: at(1, 7) }
   expect footer(player.press("v"))[..2]
     == ["Hint: roll the 4.", "After this throw: You hold 1 point."]
   expect footer(player.press(up))[0] == "You open this end."
@@ -34,7 +34,7 @@ test "h sets up the champion's throw, and counts once in a turn" {
   expect not player.press(enter).contains("Hint:") and not player.watch().contains("Hint:")
   second = player.press("h")
   expect footer(second)[0] == "Hint: roll the 9." and fields(second, "hints") == ["2"]
-  expect player.app.plan
+  expect player.app.setup.plan
     == Throw { start: at(1, 0), direction: :down, strength: 9, delivery: :roll }
 
   // None of these changes the throw: the start is in a corner, and the 4 is spent.
@@ -46,8 +46,8 @@ test "a hint is the champion's, whichever rival is being played" {
   var player = Player.new()
   _ = player.press("{each(up, down)}{enter}h")
   end = player.app.contest.end
-  expect player.app.plan == Throw { ..straight(7, 4), start: at(1, 7) }
-  expect player.app.plan != rival.choose(end, :you, :regular)
+  expect player.app.setup.plan == Throw { ..straight(7, 4), start: at(1, 7) }
+  expect player.app.setup.plan != rival.choose(end, :you, :regular)
 }
 
 test "h does nothing unless it's the player's turn" {
@@ -66,11 +66,11 @@ test "any change to the throw ends a hint, even one that's undone" {
   var player = Player.after_win()
   player.app.contest = player.app.contest.rewound(last_turn_with_cards(player.app.contest, 2))
   expect player.press("h").contains("Hint: ")
-  hinted = player.app.plan
+  hinted = player.app.setup.plan
   other = player.app.contest.end.cards(:you).first_where(card => card != hinted.strength)
   sideways = if hinted.start.column == 0 { right + left } else { left + right }
   screen = player.press(each("ddd", "ll", "{other else 0}{hinted.strength}", sideways))
-  expect player.app.plan == hinted and not screen.contains("Hint: ")
+  expect player.app.setup.plan == hinted and not screen.contains("Hint: ")
 }
 
 test "asking again gives the same hint and counts nothing, even if the throw has been changed" {
@@ -79,7 +79,7 @@ test "asking again gives the same hint and counts nothing, even if the throw has
   expect player.press("{enter}{"h".repeat(200)}?").contains("Glancing")
   hinted = player.press("?")
   expect footer(hinted)[0] == "Hint: roll the 4." and fields(hinted, "hints") == ["1"]
-  expect player.app.plan == Throw { ..straight(7, 4), start: at(1, 7) }
+  expect player.app.setup.plan == Throw { ..straight(7, 4), start: at(1, 7) }
 
   expect player.press("{up}h".repeat(100) + "?").contains("Glancing")
   expect player.press("?") == hinted
@@ -90,11 +90,11 @@ test "a hint is for this turn, and not for the last one or one that was taken ba
   var player = Player.after_opening("h")
   second = player.press("h")
   expect footer(second)[0] == "Hint: roll the 9." and fields(second, "hints") == ["2"]
-  expect player.app.plan
+  expect player.app.setup.plan
     == Throw { start: at(1, 0), direction: :down, strength: 9, delivery: :roll }
 
   again = player.press("b{left}{enter}yh")
   expect footer(again)[0] == "Hint: roll the 4."
-  expect player.app.plan == Throw { ..straight(7, 4), start: at(1, 7) }
+  expect player.app.setup.plan == Throw { ..straight(7, 4), start: at(1, 7) }
   expect fields(again, "hints") == ["3"] and fields(again, "retries") == ["1"]
 }

@@ -11,29 +11,31 @@ import ./reading { fields, footer }
 test "the keys choose a start, a direction, a card and a delivery" {
   var player = Player.against(:novice)
   expect player.press("{up}{up}{right}dd9l").contains("╭9↘╮")
-  expect player.app.plan == Throw { start: at(1, 2), direction: :down, strength: 9, delivery: :lob }
+  expect player.app.setup.plan
+    == Throw { start: at(1, 2), direction: :down, strength: 9, delivery: :lob }
 }
 
 test "d and l come round to where they began" {
   var player = Player.against(:novice)
   expect player.press("dl").contains("╭6↗╮")
   _ = player.press("ddl")
-  expect player.app.plan == Player.against(:novice).app.plan
+  expect player.app.setup.plan == Player.against(:novice).app.setup.plan
 }
 
 test "the start stays on the starting squares" {
   var player = Player.against(:novice)
   _ = player.press((down + right).repeat(12))
-  expect player.app.plan.start == at(1, 8)
+  expect player.app.setup.plan.start == at(1, 8)
   _ = player.press((up + left).repeat(12))
-  expect player.app.plan.start == at(0, 0)
+  expect player.app.setup.plan.start == at(0, 0)
 }
 
 test "the next turn starts with the same throw, and the lower of the two nearest cards" {
   var player = Player.after_opening("{up}{right}dl7")
   screen = player.screen()
   expect seen_on(screen)[3][7] == 'Y' and screen.contains("The rival rolled a 5.")
-  expect player.app.plan == Throw { start: at(1, 3), direction: :up, strength: 6, delivery: :lob }
+  expect player.app.setup.plan
+    == Throw { start: at(1, 3), direction: :up, strength: 6, delivery: :lob }
 }
 
 test "a starting square that's taken can't be thrown from" {
@@ -84,13 +86,14 @@ test "wherever the start is put, every ball is drawn where it lies or would stop
   for turn in drawn.turns { player.app.contest.play(turn.side, turn.throw) }
 
   _ = player.watch()
-  player.app.plan.strength = player.app.contest.end.cards(:you).last() else panic("no card is left")
-  player.app.plan.direction = direction
+  player.app.setup.plan.strength =
+    player.app.contest.end.cards(:you).last() else panic("no card is left")
+  player.app.setup.plan.direction = direction
   pitch = copy player.app.contest.end.pitch
   for start in grid.all_squares().filter(square => square.is_start()) {
-    player.app.plan.start = start
+    player.app.setup.plan.start = start
     outcome = if pitch.is_free(start) {
-      motion.outcome(pitch, :you, player.app.plan)
+      motion.outcome(pitch, :you, player.app.setup.plan)
     } else {
       pitch
     }
@@ -104,7 +107,7 @@ test "a throw does what its preview showed" (choices: [u16; 3]) {
   var player = Player.against(:novice)
   for choice in choices {
     _ = player.watch()
-    player.app.plan = drawn_throw(player.app.contest.end, :you, choice)
+    player.app.setup.plan = drawn_throw(player.app.contest.end, :you, choice)
     scenes = player.app.preview() else panic("there's no preview")
     _ = player.press(enter + skip_ball)
     expect player.app.contest.end.pitch == scenes.last()?.pitch

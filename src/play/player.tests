@@ -67,9 +67,9 @@ pub fn Player.choose_rival(edit self, level: Level) {
 pub fn Player.key_in(edit self, throw: Throw) {
   _ = @press(left + up.repeat(grid.row_count))
   _ = @press("{right.repeat(throw.start.column)}{down.repeat(throw.start.row)}{throw.strength}")
-  while @app.plan.direction != throw.direction { _ = @press("d") }
-  if @app.plan.delivery != throw.delivery { _ = @press("l") }
-  expect @app.plan == throw
+  while @app.setup.plan.direction != throw.direction { _ = @press("d") }
+  if @app.setup.plan.delivery != throw.delivery { _ = @press("l") }
+  expect @app.setup.plan == throw
 }
 
 // How the player sets up each throw of an end.
@@ -82,7 +82,7 @@ pub fn Player.set_up(edit self, tactic: Tactic) {
   match tactic {
     :by_hints => _ = @press("h")
     :drifting_up => _ = @press(up)
-    :from_first_free_square => @app.plan.start = @app.contest.end.throws(:you)[0].start
+    :from_first_free_square => @app.setup.plan.start = @app.contest.end.throws(:you)[0].start
   }
 }
 

@@ -61,7 +61,7 @@ test "the replay slowly draws each scene of the decisive throw, and then the res
 // A wedge with a force of 1 moves nothing, so it's the only hit that can be a film's last scene.
 test "a replay that ends in a wedge says that its last 1 is lost, and then gives the result" {
   thrower = Player.before_wedge().app
-  turn = Turn { side: :you, throw: thrower.plan, before: thrower.contest.end.pitch }
+  turn = Turn { side: :you, throw: thrower.setup.plan, before: thrower.contest.end.pitch }
   var player = Player.after_win()
   player.app.stage = :replaying(Replay.new(turn))
   screens = player.watch_film()

@@ -91,7 +91,8 @@ test "the rival can't be changed during an end" {
     expect rival_on(screen) == "Regular" and not lists_rival_keys(screen)
   }
 
-  expect player.screen().contains("The rival is thinking…") and player.app.plan.start == at(0, 3)
+  expect player.screen().contains("The rival is thinking…")
+    and player.app.setup.plan.start == at(0, 3)
   expect rival_on(player.play_end(:from_first_free_square, :watching)) == "Regular"
 }
 

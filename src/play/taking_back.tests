@@ -50,7 +50,7 @@ test "y takes the throws back, sets up the one that was really made, and the riv
   screen = player.press("b{left}{enter}nh{enter}y")
   expect seen_on(screen).all(row => not row.has('Y') and not row.has('R'))
   expect fields(screen, "cards") == ["4 5 6 7 8 9", "4 5 6 7 8 9"]
-  expect footer(screen)[0] == "You open this end." and player.app.plan == straight(4, 4)
+  expect footer(screen)[0] == "You open this end." and player.app.setup.plan == straight(4, 4)
   expect fields(screen, "retries") == ["1"] and fields(screen, "hints").is_empty()
   expect player.press("b") == screen
 
@@ -77,7 +77,7 @@ test "the throw that's taken back is the one on the screen, with or without the 
 
   screen = player.press("y")
   expect screen.contains("· end 2 ·") and fields(screen, "score") == ["2", "0"]
-  expect footer(screen)[0] == "You open this end." and player.app.plan == straight(4, 6)
+  expect footer(screen)[0] == "You open this end." and player.app.setup.plan == straight(4, 6)
 }
 
 test "taking back keeps the choice of preview" {
@@ -180,7 +180,7 @@ test "taking back restores all but the counts, and the same throws then give the
   while player.app.is_match_under_way() and (thrown < stop or player.app.is_turn_of(:rival)) {
     if player.app.contest.is_end_over() { _ = player.press("{up.repeat(rng.below(3))}n") }
     if player.app.is_turn_of(:you) {
-      player.app.plan = rng.choice(player.app.contest.end.throws(:you)) else panic("no throw")
+      player.app.setup.plan = rng.choice(player.app.contest.end.throws(:you)) else panic("no throw")
       saved.push((thrown, player.app))
     }
 
@@ -202,7 +202,7 @@ test "taking back restores all but the counts, and the same throws then give the
       player.start_end_against(later.chosen_rival)
     }
 
-    player.app.plan = later.plan
+    player.app.setup.plan = later.setup.plan
     expect player.app == App { ..later, retry_count: 1 }
     _ = player.press(enter + skip_ball)
   }

@@ -13,7 +13,7 @@ test "a throw is shown before it counts, and then the rival replies" {
 
   // The 4 is spent.
   _ = player.press("4")
-  expect player.app.plan.strength == 5
+  expect player.app.setup.plan.strength == 5
 }
 
 test "the rival's pause starts afresh after the page of rules" {
@@ -88,7 +88,7 @@ test "n starts the next end once the last ball is at rest" {
   expect player.play_end(:from_first_free_square, :watching).contains("The rival takes the end.")
   expect player.press(space + enter).contains("end 1")
   expect player.press("n").contains("end 2")
-  expect player.app.plan == Player.against(:novice).app.plan
+  expect player.app.setup.plan == Player.against(:novice).app.setup.plan
 }
 
 test "an end in which every ball ties scores nothing, and the other side opens the next" {

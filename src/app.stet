@@ -3,7 +3,7 @@ import ./adviser { Adviser }
 import ./contest { Contest }
 import ./end { Turn }
 import ./film { Playback, Scene }
-import ./ground
+import ./ground { GroundNumber }
 import ./look_back { LookBack }
 import ./pitch { Side }
 import ./replay { Replay }
@@ -24,19 +24,31 @@ pub type Stage =
   | looking_back(LookBack, Stage)
 
 pub data App {
-  // The rival that the player has chosen, which plays the next end to start.
+  // These last for the whole run. The chosen rival plays the next end to start, `shows_outcome` has
+  // the preview go on past the first hit, and the last two hide the stage while it waits.
   chosen_rival: Level = :regular,
-  contest: Contest,
-  stage: Stage = :choosing,
-  setup: Setup = Setup { plan: first_plan },
-  // Whether the preview goes on past the first hit.
   shows_outcome: Bool = false,
   shows_rules: Bool = false,
   asks_to_quit: Bool = false,
-  // This is only for hints, so that looking back doesn't make it forget this turn's.
-  adviser: Adviser = Adviser.new(),
+
+  // These last for a match, and `lay_out_match` replaces them.
+  contest: Contest,
+  help: Help = Help {},
+
+  // This lasts for a turn, and `begin_turn` replaces it.
+  setup: Setup = Setup { plan: first_plan },
+
+  // What lasts for just one stage is inside it.
+  stage: Stage = :choosing,
+}
+
+// The help that the player has had in a match.
+pub data Help {
   hint_count: Int = 0,
   retry_count: Int = 0,
+  // This outlasts the turn, so that a hint is still quick after its throw is taken back. The look
+  // back has its own, which keeps it from making this one forget.
+  adviser: Adviser = Adviser.new(),
 }
 
 pub fn App.new() -> App { App { contest: Contest.new(1, :regular) } }
@@ -48,14 +60,20 @@ pub fn App.change_rival(edit self, by_steps: Int) {
 // The grounds go round, from the last to the first.
 pub fn App.change_ground(edit self, by_steps: Int) {
   number = (@contest.ground_number - 1 + by_steps).floor_mod(ground.ground_count) + 1
-  @contest = Contest.new(number, @chosen_rival)
+  @lay_out_match(number)
+}
+
+// The menu has a match too, which hasn't started, so that it can show the ground.
+fn App.lay_out_match(edit self, ground_number: GroundNumber) {
+  @contest = Contest.new(ground_number, @chosen_rival)
+  @help = Help {}
 }
 
 pub fn App.start_match(edit self) {
   claim @contest.rival_of_end() == old @chosen_rival
     and @contest.ground_number == old @contest.ground_number
 
-  @contest = Contest.new(@contest.ground_number, @chosen_rival)
+  @lay_out_match(@contest.ground_number)
   @begin_turn(first_plan)
 }
 
@@ -71,11 +89,11 @@ pub fn App.is_match_under_way(self) -> Bool {
 }
 
 // The next ground is offered, since the same one could be won by repeating the same keys.
-pub fn App.choose_again(edit self) {
+pub fn App.return_to_menu(edit self) {
   claim @chosen_rival == old @chosen_rival
 
-  self = App { chosen_rival: @chosen_rival, contest: @contest, shows_outcome: @shows_outcome }
   @change_ground(1)
+  @stage = :choosing
 }
 
 pub fn App.is_turn_of(self, side: Side) -> Bool {
@@ -101,8 +119,8 @@ pub fn App.give_hint(edit self) {
   claim @contest == old @contest and @stage == old @stage
 
   if not @is_turn_of(:you) { return }
-  if @setup.hint is :unasked { @hint_count += 1 }
-  @setup = Setup { plan: @adviser.throw_for(@contest.end), hint: :showing }
+  if @setup.hint is :unasked { @help.hint_count += 1 }
+  @setup = Setup { plan: @help.adviser.throw_for(@contest.end), hint: :showing }
 }
 
 // What the planned throw would do, or none if it can't be made now.
@@ -265,7 +283,7 @@ pub fn App.take_back(edit self) {
     and @contest == (old @contest).rewound(was.place)
     and @setup.plan == (old @contest).end_at(was.place.end).turns[was.place.throws].throw
   claim @stage is :at_rest
-  claim @hint_count == old @hint_count and @retry_count == old @retry_count + 1
+  claim @help.hint_count == old @help.hint_count and @help.retry_count == old @help.retry_count + 1
 
   // The rival that played that end comes back, and no later choice is left over.
   claim old @stage is :looking_back(was, _)
@@ -278,6 +296,6 @@ pub fn App.take_back(edit self) {
   made = @contest.end_at(look.place.end).turns[look.place.throws].throw
   @contest = @contest.rewound(look.place)
   @chosen_rival = @contest.rival_of_end()
-  @retry_count += 1
+  @help.retry_count += 1
   @begin_turn(made)
 }

@@ -59,8 +59,8 @@ fn show_side(app: App, side: Side, name: Str) {
     show_field("cards", end.all_cards.flat_map(card => card_runs(app, side, card)))
     show_field("distance²", [Run { text: nearest.join(" ") }])
     if side is :you {
-      show_count("hints", app.hint_count)
-      show_count("retries", app.retry_count)
+      show_count("hints", app.help.hint_count)
+      show_count("retries", app.help.retry_count)
     }
   })
 }

@@ -1,3 +1,4 @@
+import ./app { Help }
 import ./contest { Contest }
 import ./ground { Ground }
 import ./moves { throw_away_the_rest }
@@ -72,10 +73,10 @@ test "each side has its own score, and its nearest four distances" {
 }
 
 test "the counts of help are under your distances, and leave room for the choices" {
-  lines = sidebar_lines(App { ..app_in_play(), hint_count: 12, retry_count: 3 })
+  lines = sidebar_lines(App { ..app_in_play(), help: Help { hint_count: 12, retry_count: 3 } })
   expect lines[3..7] == ["distance² 8", "hints     12", "retries   3", ""]
   expect lines.last() == "v         to first hit"
-  expect sidebar_lines(App { ..app_in_play(), retry_count: 1 })[3..6]
+  expect sidebar_lines(App { ..app_in_play(), help: Help { retry_count: 1 } })[3..6]
     == ["distance² 8", "retries   1", ""]
 }
 

@@ -214,7 +214,7 @@ fn handle_keys(edit app: App) {
       }
 
       if ui.is_pressed(:char('r'), help: "replay") { app.start_replay() }
-      if ui.is_pressed(:char('n'), help: "new match") { app.choose_again() }
+      if ui.is_pressed(:char('n'), help: "new match") { app.return_to_menu() }
     }
     :at_rest => handle_resting_keys(edit app)
     :looking_back(look, _) if look.asks_to_take_back => handle_take_back_keys(edit app)

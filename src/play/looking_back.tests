@@ -168,8 +168,8 @@ test "at each throw of a lost match, the champion's choice and the question fit 
     _ = player.press("n")
   }
 
-  player.app.hint_count = 1000
-  player.app.retry_count = 1000
+  player.app.help.hint_count = 1000
+  player.app.help.retry_count = 1000
   before = copy player.app
   _ = player.press("b")
   for _ in player.app.contest.throw_places() {

@@ -1,11 +1,13 @@
 // Taking throws back from the look back, and declining to.
 import random
-import ../app { App }
+import ../app { App, Help }
 import ../rival { Level }
 import ../sketch { seen_on, straight }
 import ./keys { down, enter, escape, left, right, skip_ball, skip_rival, space, up }
 import ./player { Player }
 import ./reading { facts, fields, footer, rival_on }
+
+fn after_one_retry(app: App) -> App { App { ..app, help: Help { ..app.help, retry_count: 1 } } }
 
 fn Player.start_end_against(edit self, level: Level) {
   expect @app.is_between_ends()
@@ -195,7 +197,7 @@ test "taking back restores all but the counts, and the same throws then give the
   count = thrown - earlier
   expect player.press("b{left.repeat(count - 1)}{enter}").contains("Take back {count} throw")
   _ = player.press("y")
-  expect player.app == App { ..then, retry_count: 1 }
+  expect player.app == after_one_retry(then)
 
   for (_, later) in saved[chosen..] {
     while not player.watch().contains("enter throw") {
@@ -203,7 +205,7 @@ test "taking back restores all but the counts, and the same throws then give the
     }
 
     player.app.setup.plan = later.setup.plan
-    expect player.app == App { ..later, retry_count: 1 }
+    expect player.app == after_one_retry(later)
     _ = player.press(enter + skip_ball)
   }
 

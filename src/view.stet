@@ -3,10 +3,10 @@
 import extra/term_ui as ui
 import extra/tui { Style }
 import ./app { App }
-import ./contest { Contest, points_to_win }
+import ./commentary
+import ./contest { points_to_win }
 import ./film { Playback }
 import ./look_back { LookBack }
-import ./measure
 import ./picture
 import ./pitch { Side }
 import ./replay { Replay }
@@ -85,7 +85,7 @@ fn show_match(edit app: App) {
   })
 
   ui.column(padding: (1, 0), () => {
-    (first, second) = commentary(app)
+    (first, second) = commentary.lines(app)
     ui.label(first)
     ui.label(second, style: Style { bold: true })
   })
@@ -122,73 +122,6 @@ fn show_pitch(app: App) {
 
     if app.is_turn_of(:you) { picture.draw_start(edit frame, pitch, shown, app.setup.plan) }
   })
-}
-
-// The two lines below the pitch: what has happened, and what comes next.
-fn commentary(app: App) -> (Text, Text) {
-  match app.stage {
-    :choosing => (
-      "Leave your steel balls nearest the yellow jack.",
-      "There's no aim and no luck: only the numbers count.",
-    )
-    :throwing(playback, _) => (live_caption(playback), "")
-    :replaying(replay) => replay_commentary(replay, app.contest)
-    :at_rest => resting_commentary(app)
-    :looking_back(look, _) => look_back_commentary(look, app.contest)
-  }
-}
-
-fn look_back_commentary(look: LookBack, contest: Contest) -> (Text, Text) {
-  story: Text = if not look.shows_champion {
-    words.news(look.shown.end)
-  } else if look.matches_real_throw(contest) {
-    "The champion would have done the same."
-  } else {
-    words.champions_choice(look.turn().throw, measure.lead(look.shown.end.pitch))
-  }
-
-  if look.asks_to_take_back {
-    return (story, words.take_back_question(look.throws_to_take_back(contest)))
-  }
-
-  (story, words.position(contest, look.place))
-}
-
-fn replay_commentary(replay: Replay, contest: Contest) -> (Text, Text) {
-  Replay { turn, playback, is_over } = replay
-  scene = playback.current()
-  if not is_over {
-    return (words.caption(scene), "Replay of the decisive throw")
-  }
-
-  story = "{words.summary(turn, playback.scenes)} {words.standing(measure.lead(scene.pitch))}"
-  (story, "That throw decided it. {words.result(contest)}")
-}
-
-fn resting_commentary(app: App) -> (Text, Text) {
-  contest = app.contest
-  news = if app.setup.hint is :showing {
-    words.hint(app.setup.plan)
-  } else {
-    words.news(contest.end)
-  }
-
-  if app.preview() is some(scenes) { return (news, words.forecast(scenes, app.shows_outcome)) }
-
-  prompt: Text = match contest.end.thrower() {
-    some(:you) => "A ball is on that starting square."
-    some(:rival) => "The rival is thinking…"
-    none => words.result(contest)
-  }
-
-  (news, prompt)
-}
-
-// At full speed, only the hits last long enough to read.
-fn live_caption(playback: Playback) -> Text {
-  scenes = playback.so_far()
-  if scenes.last_where(scene => scene.is_hit()) is some(hit) { return words.caption(hit) }
-  words.caption(scenes[0])
 }
 
 fn handle_keys(edit app: App) {

@@ -1,15 +1,26 @@
-// The commentary.
+// Every sentence of the commentary. commentary.stet chooses among them.
 import ./contest { Contest, Place }
 import ./end { End, Turn }
 import ./film { Scene }
 import ./measure { Lead }
-import ./pitch { Kind, Side }
+import ./pitch { Kind, Pitch, Side }
 import ./throw { Throw }
+
+pub const object_of_the_game = "Leave your steel balls nearest the yellow jack."
+pub const motto = "There's no aim and no luck: only the numbers count."
+pub const start_is_taken = "A ball is on that starting square."
+pub const rival_is_thinking = "The rival is thinking…"
+pub const replay_title = "Replay of the decisive throw"
 
 // The end's latest throw and who holds the end after it, or who opens if it has had none.
 pub fn news(end: End) -> Text {
   turn = end.turns.last() else return opening(end.opener)
-  "{summary(turn, film.scenes(turn))} {standing(measure.lead(end.pitch))}"
+  report(turn, film.scenes(turn), end.pitch)
+}
+
+// A throw, and who holds the end on the pitch that it left.
+pub fn report(turn: Turn, scenes: [Scene], after: Pitch) -> Text {
+  "{summary(turn, scenes)} {standing(measure.lead(after))}"
 }
 
 table opening(opener: Side) -> Text {
@@ -20,7 +31,7 @@ table opening(opener: Side) -> Text {
 pub fn hint(throw: Throw) -> Text { "Hint: {throw.delivery.name} the {throw.strength}." }
 
 // What a side threw, and what it hit first.
-pub fn summary(turn: Turn, scenes: [Scene]) -> Text {
+fn summary(turn: Turn, scenes: [Scene]) -> Text {
   hit = if scenes.first_where(scene => scene.is_hit()) is some(scene) {
     " into {target(scene)}"
   } else {
@@ -34,6 +45,8 @@ pub fn summary(turn: Turn, scenes: [Scene]) -> Text {
 pub fn champions_choice(throw: Throw, lead: Lead?) -> Text {
   "The champion would have {thrown(throw)}. {standing(lead)}"
 }
+
+pub const champion_agrees = "The champion would have done the same."
 
 fn thrown(throw: Throw) -> Text {
   verb = if throw.delivery is :lob { "lobbed" } else { "rolled" }
@@ -99,6 +112,9 @@ pub fn result(contest: Contest) -> Text {
     none => "Nobody scores in this end."
   }
 }
+
+// This follows the replay.
+pub fn verdict(contest: Contest) -> Text { "That throw decided it. {result(contest)}" }
 
 // Which throw was made from this place, out of those that its end has had so far.
 pub fn position(contest: Contest, place: Place) -> Text {

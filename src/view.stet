@@ -1,81 +1,53 @@
-// What the screen shows, and what each key does. The view runs again after every key or timer, so
-// it changes the state only inside a handler, such as `if ui.is_pressed(…)`.
+// The layout of the screen. The view runs again after every key or timer. It leaves those to
+// controls.stet, and changes nothing itself.
 import extra/term_ui as ui
 import extra/tui { Style }
 import ./app { App }
 import ./commentary
 import ./contest { points_to_win }
-import ./film { Playback }
-import ./look_back { LookBack }
+import ./controls
+import ./film
 import ./picture
-import ./pitch { Side }
-import ./replay { Replay }
 import ./rules
 import ./sidebar
-import ./words
-import ./end
 
 const min_columns = 80
 const min_rows = 24
 
-const rival_pause = 900ms
-const scene_time = 90ms
-const key_scene_time = 500ms
-
-const pause_before_replay = 3s
-const replay_scene_time = 600ms
-const replay_key_scene_time = 1800ms
-
-// The match waits while it's out of sight, since its timers run only in `show_match`.
+// The match waits while it's out of sight, since only `controls.run_match` runs its timers.
 // The screen is the only port that it may use, so nothing in the game can draw on luck.
 pub fn show(edit app: App) uses ui.View {
   ui.with_size((columns, rows) => {
+    // The question takes the whole screen, so no other key is heard, and it fits a small terminal.
     if app.asks_to_quit {
-      show_quit_question(edit app)
-    } else if columns < min_columns or rows < min_rows {
+      controls.handle_quit_question_keys(edit app)
+      return show_quit_question()
+    }
+
+    if columns < min_columns or rows < min_rows {
       ui.text("Boules needs a terminal of at least {min_columns} by {min_rows}.")
-      show_key_help(edit app)
     } else if app.shows_rules {
       rules.show()
-      if ui.is_pressed(:escape, help: "back") or ui.is_pressed(:char('?')) {
-        app.shows_rules = false
-      }
-
-      show_key_help(edit app)
+      controls.handle_rules_keys(edit app)
     } else {
-      show_match(edit app)
+      show_match(app)
+      controls.run_match(edit app)
     }
+
+    // This comes after the other keys, so that quitting is listed last.
+    controls.handle_quit_key(edit app)
+    ui.row(padding: (1, 0), () => ui.key_help())
   })
 }
 
-// This takes the whole screen, so no other key or timer is heard, and it fits a small terminal.
-fn show_quit_question(edit app: App) {
-  if ui.is_pressed(:char('y'), help: "quit") { ui.quit() }
-  if ui.is_pressed(:char('n'), help: "stay") or ui.is_pressed(:escape, help: "stay") {
-    app.asks_to_quit = false
-  }
-
+fn show_quit_question() {
   ui.column(padding: (1, 0), () => {
     ui.text("Quit this match? It will be lost.", style: Style { bold: true })
     ui.key_help()
   })
 }
 
-// This comes after the other keys, so that quitting is listed last.
-fn show_key_help(edit app: App) {
-  // q by itself never ends a match that has started, and that neither side has won.
-  claim before ui.quit() {
-    old app.stage is :choosing or Side.all.any(side => (old app.contest).score(side) >= 7)
-  }
-
-  if ui.is_pressed(:char('q'), help: "quit") {
-    if app.is_match_under_way() { app.asks_to_quit = true } else { ui.quit() }
-  }
-
-  ui.row(padding: (1, 0), () => ui.key_help())
-}
-
-fn show_match(edit app: App) {
+fn show_match(app: App) {
   contest = app.contest_shown()
   place = "ground {contest.ground_number} · end {contest.end_number()} · first to {points_to_win}"
   ui.label(" Boules on Squared Gravel · {place}", style: Style { bold: true })
@@ -89,14 +61,6 @@ fn show_match(edit app: App) {
     ui.label(first)
     ui.label(second, style: Style { bold: true })
   })
-
-  handle_keys(edit app)
-  if app.can_look_back() and ui.is_pressed(:char('b'), help: "look back") { app.open_look_back() }
-  if not app.asks_to_take_back() and ui.is_pressed(:char('?'), help: "rules") {
-    app.shows_rules = true
-  }
-
-  show_key_help(edit app)
 }
 
 fn show_pitch(app: App) {
@@ -122,140 +86,4 @@ fn show_pitch(app: App) {
 
     if app.is_turn_of(:you) { picture.draw_start(edit frame, pitch, shown, app.setup.plan) }
   })
-}
-
-fn handle_keys(edit app: App) {
-  // Apart from taking throws back, the choice of rival never changes in an end or a won match.
-  claim if app.chosen_rival != old app.chosen_rival
-      and not ((old app).asks_to_take_back() and ui.is_pressed(:char('y')) returned true) {
-    old app.stage is :choosing
-      or (old app.contest.end.thrower() is none
-        and Side.all.all(side => (old app.contest).score(side) < 7))
-  }
-
-  match app.stage {
-    :choosing => handle_choosing_keys(edit app)
-    :throwing(playback, _) => {
-      delay = if playback.is_at_key_scene() { key_scene_time } else { scene_time }
-      if ui.after("scene {playback.position}", delay) { return app.advance_throw() }
-      if ui.is_pressed(:char(' '), help: "skip") { app.finish_throw() }
-    }
-    :replaying(Replay { playback, is_over, .. }) => {
-      delay = if playback.is_at_key_scene() { replay_key_scene_time } else { replay_scene_time }
-      if not is_over and is_due("replay {playback.position}", delay, "step") {
-        return app.advance_replay()
-      }
-
-      if ui.is_pressed(:char('r'), help: "replay") { app.start_replay() }
-      if ui.is_pressed(:char('n'), help: "new match") { app.return_to_menu() }
-    }
-    :at_rest => handle_resting_keys(edit app)
-    :looking_back(look, _) if look.asks_to_take_back => handle_take_back_keys(edit app)
-    :looking_back(_, _) => handle_look_back_keys(edit app)
-  }
-}
-
-// The sidebar lists the arrows.
-fn handle_look_back_keys(edit app: App) {
-  proved require app.stage is :looking_back(_, _)
-
-  // These keys change nothing but the look back, or close it.
-  claim app == (old app).without_look_back()
-    or app.without_look_back() == (old app).without_look_back()
-
-  // While it's open, only an arrow goes to another throw, so h and Enter stay on this one.
-  claim if App.close_look_back never called
-      and old app.stage is :looking_back(was, _)
-      and app.stage is :looking_back(look, _)
-      and look.place != was.place {
-    any ui.is_pressed(key) returned true { key is :left | :right | :up | :down }
-  }
-
-  if edit app.stage is :looking_back(look, _) {
-    if ui.is_pressed(:left) { look.change_throw(app.contest, -1) }
-    if ui.is_pressed(:right) { look.change_throw(app.contest, 1) }
-    if ui.is_pressed(:up) { look.change_end(app.contest, -1) }
-    if ui.is_pressed(:down) { look.change_end(app.contest, 1) }
-    if look.is_yours() {
-      other = if look.shows_champion { "your throw" } else { "champion" }
-      if ui.is_pressed(:char('h'), help: other) { look.switch_champion(app.contest) }
-      if ui.is_pressed(:enter, help: "try again") { look.asks_to_take_back = true }
-    }
-  }
-
-  if ui.is_pressed(:escape, help: "back") or ui.is_pressed(:char('b'), help: "back") {
-    app.close_look_back()
-  }
-}
-
-fn handle_take_back_keys(edit app: App) {
-  proved require app.asks_to_take_back()
-
-  // Without a y, nothing changes outside the look back, which stays on the same throw.
-  claim if ui.is_pressed(:char('y')) never returned true {
-    app.without_look_back() == (old app).without_look_back()
-      and old app.stage is :looking_back(was, _)
-      and app.stage is :looking_back(look, _)
-      and look.place == was.place
-      and look.shown == was.shown
-  }
-
-  if ui.is_pressed(:char('y'), help: "take back") { return app.take_back() }
-  if ui.is_pressed(:char('n'), help: "cancel") or ui.is_pressed(:escape, help: "cancel") {
-    if edit app.stage is :looking_back(look, _) { look.asks_to_take_back = false }
-  }
-}
-
-fn handle_resting_keys(edit app: App) {
-  match app.contest.end.thrower() {
-    some(:you) => handle_planning_keys(edit app)
-    some(:rival) => if is_due("rival", rival_pause, "hurry") { app.let_rival_throw() }
-    none if app.contest.winner() is not none => if is_due("result", pause_before_replay, "replay") {
-      app.start_replay()
-    }
-    none => {
-      handle_rival_keys(edit app)
-
-      // This isn't Space, or a late attempt to skip the last throw would sweep its result away.
-      if ui.is_pressed(:char('n'), help: "next end") { app.start_next_end() }
-    }
-  }
-}
-
-// A pause that Space cuts short.
-fn is_due(timer: Str, delay: Duration, help: Str) -> Bool {
-  ui.after(timer, delay) or ui.is_pressed(:char(' '), help: help)
-}
-
-// The sidebar lists these keys, in the menu and between ends.
-fn handle_rival_keys(edit app: App) {
-  // They change nothing but the choice of rival.
-  claim app == App { ..old app, chosen_rival: app.chosen_rival }
-
-  if ui.is_pressed(:up) { app.change_rival(-1) }
-  if ui.is_pressed(:down) { app.change_rival(1) }
-}
-
-fn handle_choosing_keys(edit app: App) {
-  handle_rival_keys(edit app)
-  if ui.is_pressed(:left) { app.change_ground(-1) }
-  if ui.is_pressed(:right) { app.change_ground(1) }
-  if ui.is_pressed(:enter, help: "play") { app.start_match() }
-}
-
-// The sidebar lists these keys beside what they change.
-fn handle_planning_keys(edit app: App) {
-  if ui.is_pressed(:up) { app.setup.move_start(0, -1) }
-  if ui.is_pressed(:down) { app.setup.move_start(0, 1) }
-  if ui.is_pressed(:left) { app.setup.move_start(-1, 0) }
-  if ui.is_pressed(:right) { app.setup.move_start(1, 0) }
-  if ui.is_pressed(:char('d')) { app.setup.turn_direction() }
-  if ui.is_pressed(:char('l')) { app.setup.switch_delivery() }
-  if ui.is_pressed(:char('v')) { app.shows_outcome = not app.shows_outcome }
-  for card in end.all_cards {
-    if ui.is_pressed(:char(Char(u8('0' + card)))) { app.pick_card(card) }
-  }
-
-  if ui.is_pressed(:enter, help: "throw") { app.throw_as_planned() }
-  if ui.is_pressed(:char('h'), help: "hint") { app.give_hint() }
 }

@@ -293,7 +293,7 @@ pub fn App.take_back(edit self) {
   :looking_back(look, _) = replace(edit @stage, :at_rest) else panic("no look back is open")
 
   // This comes from the match, since the screen may be showing the champion's choice.
-  made = @contest.end_at(look.place.end).turns[look.place.throws].throw
+  made = @contest.turn_at(look.place).throw
   @contest = @contest.rewound(look.place)
   @chosen_rival = @contest.rival_of_end()
   @help.retry_count += 1

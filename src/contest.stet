@@ -132,6 +132,9 @@ pub fn Contest.has_reached(self, place: Place) -> Bool {
   place.end <= @earlier_ends.size and place.throws <= @end_at(place.end).turns.size
 }
 
+// The throw that was made from that place.
+pub fn Contest.turn_at(self, place: Place) -> read Turn { @end_at(place.end).turns[place.throws] }
+
 // Where each throw so far was made from, in order.
 pub fn Contest.throw_places(self) -> List<Place> {
   var places = List<Place>()

@@ -152,7 +152,7 @@ fn handle_look_back_keys(edit app: App) {
     if ui.is_pressed(:right) { look.change_throw(app.contest, 1) }
     if ui.is_pressed(:up) { look.change_end(app.contest, -1) }
     if ui.is_pressed(:down) { look.change_end(app.contest, 1) }
-    if look.is_yours() {
+    if look.is_yours(app.contest) {
       other = if look.shows_champion { "your throw" } else { "champion" }
       if ui.is_pressed(:char('h'), help: other) { look.switch_champion(app.contest) }
       if ui.is_pressed(:enter, help: "try again") { look.asks_to_take_back = true }

@@ -12,6 +12,7 @@ pub type LookBack {
   // Whether that's the champion's choice, in place of the player's own.
   pub readonly shows_champion: Bool = false,
   pub asks_to_take_back: Bool = false,
+  // This keeps the champion's latest choice for as long as the look back is open.
   adviser: Adviser = Adviser.new(),
 }
   // The throw on the screen is made from `place`, which is where taking it back returns to.
@@ -19,16 +20,27 @@ pub type LookBack {
 
 // Returns none if the match has had no throw.
 pub fn LookBack.latest(contest: Contest) -> LookBack? {
-  LookBack.at(contest, try contest.throw_places().last())
+  claim if result is some(look) { look.turn() == made_from(contest, look.place) }
+
+  place = try contest.throw_places().last()
+  LookBack { place, shown: just_after(contest, place) }
 }
 
-fn LookBack.at(contest: Contest, place: Place) -> LookBack {
-  // It shows the throw that was made from that place, and the balls where that left them.
-  claim result.place == place and result.turn() == contest.end_at(place.end).turns[place.throws]
-  claim result.shown.end.pitch
-    == motion.outcome(result.turn().before, result.turn().side, result.turn().throw)
+fn LookBack.show_real_throw(edit self, contest: Contest, place: Place) {
+  // The claims on LookBack and End add that the balls are where this throw left them.
+  claim @place == place and @turn() == made_from(contest, place)
 
-  LookBack { place, shown: contest.rewound(Place { ..place, throws: place.throws + 1 }) }
+  @shown = just_after(contest, place)
+  @place = place
+  @shows_champion = false
+}
+
+spec fn made_from(contest: Contest, place: Place) -> Turn {
+  contest.end_at(place.end).turns[place.throws]
+}
+
+fn just_after(contest: Contest, place: Place) -> Contest {
+  contest.rewound(Place { ..place, throws: place.throws + 1 })
 }
 
 // The throw that's on the screen.
@@ -36,7 +48,7 @@ pub fn LookBack.turn(self) -> read Turn { @shown.end.turns[@place.throws] }
 
 pub fn LookBack.change_throw(edit self, contest: Contest, by_steps: Int) {
   if contest.throw_places().get(@earlier_throws(contest) + by_steps) is some(place) {
-    self = LookBack.at(contest, place)
+    @show_real_throw(contest, place)
   }
 }
 
@@ -53,11 +65,16 @@ pub fn LookBack.throws_to_take_back(self, contest: Contest) -> Int {
 pub fn LookBack.change_end(edit self, contest: Contest, by_steps: Int) {
   if contest.throw_places().first_where(place => place.end == @place.end + by_steps)
       is some(first) {
-    self = LookBack.at(contest, first)
+    @show_real_throw(contest, first)
   }
 }
 
-pub fn LookBack.is_yours(self) -> Bool { @turn().side is :you }
+// This asks whose turn it was, since that's what lets the champion throw in the player's place.
+pub fn LookBack.is_yours(self, contest: Contest) -> Bool {
+  require contest.has_reached(@place)
+
+  contest.end_at(@place.end).rewound(@place.throws).thrower() == :you
+}
 
 // Shows the champion's choice in place of the player's throw, or the player's again.
 pub fn LookBack.switch_champion(edit self, contest: Contest) {
@@ -69,22 +86,19 @@ pub fn LookBack.switch_champion(edit self, contest: Contest) {
       and @turn().throw == rival.choose(contest.rewound(old @place).end, :you, :champion)
   }
 
-  if @shows_champion {
-    self = LookBack { ..LookBack.at(contest, @place), adviser: @adviser }
-    return
-  }
+  if not @is_yours(contest) { return }
+  if @shows_champion { return @show_real_throw(contest, @place) }
 
   var imagined = contest.rewound(@place)
-  if imagined.end.thrower() == :you {
-    imagined.play(:you, @adviser.throw_for(imagined.end))
-    self = LookBack { place: @place, shown: imagined, shows_champion: true, adviser: @adviser }
-  }
+  imagined.play(:you, @adviser.throw_for(imagined.end))
+  @shown = imagined
+  @shows_champion = true
 }
 
 // Whether the throw on the screen spends the card that the real one did, and leaves the balls as
 // that did.
 pub fn LookBack.matches_real_throw(self, contest: Contest) -> Bool {
-  real = LookBack.at(contest, @place)
-  @turn().throw.strength == real.turn().throw.strength
-    and @shown.end.pitch.lies_like(real.shown.end.pitch)
+  real = contest.turn_at(@place)
+  @turn().throw.strength == real.throw.strength
+    and @shown.end.pitch.lies_like(motion.outcome(real.before, real.side, real.throw))
 }

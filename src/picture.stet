@@ -13,13 +13,29 @@ const square_height = 2
 pub const width = column_count * square_width + 2
 pub const height = row_count * square_height + 2
 
+// These are from the terminal's palette of 256 colors, in which 232 to 255 are ever lighter grays.
+const jack_yellow: Color = :numbered(220)
+const your_blue: Color = :numbered(75)
+const rival_red: Color = :numbered(203)
+const board_brown: Color = :numbered(130)
+const rough_tan: Color = :numbered(137)
+const mark_gray: Color = :numbered(243)
+
+// These go behind what's drawn. The starting squares are darker than the rest of the gravel.
+const impact_white: Color = :numbered(255)
+const rough_olive: Color = :numbered(58)
+const light_gravel: Color = :numbered(238)
+const dark_gravel: Color = :numbered(237)
+const light_start: Color = :numbered(235)
+const dark_start: Color = :numbered(234)
+
 // What's drawn in one square, as its upper and lower row.
 type Glyph = [Str; square_height]
 
 pub table color_of(kind: Kind) -> Color {
-  :jack          => :numbered(220)
-  :steel(:you)   => :numbered(75)
-  :steel(:rival) => :numbered(203)
+  :jack          => jack_yellow
+  :steel(:you)   => your_blue
+  :steel(:rival) => rival_red
 }
 
 // The shapes differ too, for a terminal or an eye that doesn't tell the colors apart.
@@ -85,7 +101,7 @@ fn draw_tracks(edit frame: Frame, pitch: Pitch, scenes: [Scene]) {
 // Lights up the balls that a scene hits.
 fn draw_impact(edit frame: Frame, scene: Scene) {
   for ball in scene.hit {
-    style = Style { color: color_of(ball.kind), background: :numbered(255) }
+    style = Style { color: color_of(ball.kind), background: impact_white }
     put_glyph(edit frame, ball.square, shape_of(ball.kind), style)
   }
 }
@@ -98,10 +114,10 @@ fn draw_ground(edit frame: Frame, ground: Ground) {
   draw_boards(edit frame)
   for square in grid.all_squares() {
     if ground.is_rough(square) {
-      draw_glyph(edit frame, ground, square, ["░░░░", "░░░░"], :numbered(137))
+      draw_glyph(edit frame, ground, square, ["░░░░", "░░░░"], rough_tan)
     } else {
       mark = if square.is_start() { " ›  " } else { " ·  " }
-      draw_glyph(edit frame, ground, square, [mark, "    "], :numbered(243))
+      draw_glyph(edit frame, ground, square, [mark, "    "], mark_gray)
     }
   }
 }
@@ -111,7 +127,7 @@ fn draw_ball(edit frame: Frame, ground: Ground, kind: Kind, square: Square) {
 }
 
 fn draw_boards(edit frame: Frame) {
-  wood = Style { color: :numbered(130) }
+  wood = Style { color: board_brown }
   frame.put(0, 0, "▗{"▄".repeat(width - 2)}▖", wood)
   frame.put(0, height - 1, "▝{"▀".repeat(width - 2)}▘", wood)
   for row in 1..height - 1 {
@@ -133,10 +149,10 @@ fn put_glyph(edit frame: Frame, square: Square, glyph: Glyph, style: Style) {
 // The checkered shades make it easier to count squares.
 fn gravel_color(ground: Ground, square: Square) -> Color {
   is_light = (square.column + square.row) % 2 == 0
-  if ground.is_rough(square) { return :numbered(58) }
+  if ground.is_rough(square) { return rough_olive }
   if square.is_start() {
-    return :numbered(if is_light { 235 } else { 234 })
+    return if is_light { light_start } else { dark_start }
   }
 
-  :numbered(if is_light { 238 } else { 237 })
+  if is_light { light_gravel } else { dark_gravel }
 }

@@ -161,6 +161,7 @@ pub fn App.let_rival_throw(edit self) {
 fn App.begin_throw(edit self, side: Side, throw: Throw) {
   proved require @contest.end.allows(side, throw)
 
+  // allow(slow-guard): checking that the start is free looks at no more than 12 balls.
   turn = Turn { side, throw, before: @contest.end.pitch }
   playback = Playback.new(turn)
   var next = @contest
@@ -230,6 +231,7 @@ pub fn App.start_next_end(edit self) {
   claim @contest.rival_of_end() == old @chosen_rival and @chosen_rival == old @chosen_rival
   claim @contest.rivals == old @contest.rivals + [@chosen_rival]
 
+  // allow(slow-guard): it checks once in each end that the end is over, and that nobody has won.
   @contest.start_next_end(@chosen_rival)
   @begin_turn(first_plan)
 }

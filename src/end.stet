@@ -139,12 +139,14 @@ fn throws_of(strength: Strength, starts: [Square]) -> List<Throw> {
   var throws = List<Throw>()
   for deliveries_done, delivery in Delivery.all {
     for directions_done, direction in Direction.all {
+      // It has every direction of the earlier deliveries, and the earlier directions of this one.
       invariant every throw: Throw {
         throws.has(throw)
           == (throw.strength == strength
             and starts.has(throw.start)
-            and 3 * Int(throw.delivery) + Int(throw.direction)
-              < 3 * deliveries_done + directions_done)
+            and (Int(throw.delivery) < deliveries_done
+              or (Int(throw.delivery) == deliveries_done
+                and Int(throw.direction) < directions_done)))
       }
 
       throws += starts.map(start => Throw { start, direction, strength, delivery })
@@ -159,6 +161,7 @@ pub fn End.play(edit self, side: Side, throw: Throw) {
   claim @turns == old @turns + [Turn { side, throw, before: old @pitch }]
   claim @pitch == motion.outcome(old @pitch, side, throw)
 
+  // allow(slow-guard): checking that the start is free looks at no more than 12 balls.
   turn = Turn { side, throw, before: @pitch }
   @pitch = motion.outcome(@pitch, side, throw)
   @turns.push(turn)
@@ -179,6 +182,8 @@ pub proof fn a_start_is_free(end: End) {
   claim any square: Square { end.can_start_at(square) }
 
   // There are only twelve cards, so at most thirteen balls lie on the eighteen starting squares.
+  // To count them, your cards are numbered 4 to 9 and the rival's 10 to 15, and the squares are
+  // numbered down each column of 9.
   pigeonhole_in_range(end.turns, turn => 6 * Int(turn.side) + turn.throw.strength, 4, 16)
 
   if every square: Square { not end.can_start_at(square) } {

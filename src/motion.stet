@@ -62,6 +62,10 @@ pub spec fn Motion.force(self) -> Int { @pushes.sum(push => push.force) }
 
 // Every step lowers this. One that spends no force either turns a diagonal push into straight ones,
 // or passes a push on to a ball that's further along its heading.
+//
+// So it ranks by force, then by heading and then by progress, and the numbers keep those apart.
+// Progress is within 11 of 0 on a straight heading, and within 11 + 8 on a diagonal. What's added
+// to the force's hundreds is therefore 9 to 31 for a straight push, and 51 to 89 for a diagonal.
 pub spec fn Motion.unrest(self) -> Int {
   push = @pushes.last() else return 0
   square = @pitch.balls[push.ball].square

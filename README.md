@@ -1,13 +1,29 @@
 # Boules on Squared Gravel
-A bowling contest without aim or luck. You and a computer rival throw steel balls across a grid, and try to leave them nearest the small wooden target, the jack. The first to 7 points wins, and the match ends with a replay of the decisive throw.
+This is a bowling game for the terminal, with no aim and no luck. You and a computer rival throw steel balls across a grid, and try to leave them nearest a small wooden target, the *jack*. Each throw spends a numbered card, which says how much force the ball has. The first side to score 7 points wins, and the match ends with a replay of the decisive throw.
 
-It needs a terminal of at least 80 by 24, and reads its keys from there, not from a pipe or a file. To build and run it:
+To build the game and start it, run these commands in this folder:
 
     stet build
     tmp/main
 
+It needs a terminal of at least 80 columns by 24 rows, and it reads its keys from there, not from a pipe or a file.
+
+## A first game
+The game opens on a menu, which offers the regular rival and ground 1. The same keys always give the same match, so you can win this one by following the hints. The words appear below the pitch.
+
+| What you do | What the screen then says |
+|-|-|
+| Press Enter to start. | "You open this end." |
+| Press h for a hint. | "Hint: roll the 4." and "Your ball stops at distance² 2." |
+| Press Enter to throw, and wait for the rival's answer. | "The rival lobbed a 6 into two balls. The rival holds 1 point." |
+| Press h and Enter at each of your five other turns. | "You take the end.", and the score is 2 to 0. |
+| Press n, and play the second end in the same way. | "You take the end.", and the score is 5 to 0. |
+| Press n, play the third end in the same way, and watch the replay. | "That throw decided it. You win the match, 8 to 0!" |
+
+Then press q to quit, or n for a new match.
+
 ## How to play
-Choose one of three rivals and one of 99 grounds, and press Enter. In each *end*, both sides throw six balls, with the cards 4 to 9, once each.
+In the menu, Up and Down choose one of three rivals, Left and Right choose one of 99 grounds, and Enter starts the match. A match is played in rounds, which are called *ends*. In each end, both sides throw six balls, using the cards 4 to 9 once each. The screen previews your throw as you set it up.
 
 | Key | What it does |
 |-|-|
@@ -56,70 +72,59 @@ You may change as often as you like, and it counts as neither a hint nor a retry
 
 **Counting help.** Under your distances, the sidebar counts the whole match's hints and retries, each once it's above 0. A turn counts one hint however often you press h, and h in the look back counts nothing. Each taking back counts one retry, begins a new turn and lowers neither count. A new match clears both.
 
-## What's proved
-The proofs cover what the game works out. Showing it on the screen is only tested, and so is which key does what, apart from the few rules about keys below.
+## What's proved, and what's only tested
+A rule that's *proved* has been checked by the compiler for every possible case. One that's *only tested* has been tried on examples. The proofs cover what the game works out, and the tests cover how it's shown.
 
-**A throw**
-- It starts with no more force than its card, and the total never grows. The distances that it shifts the balls add up to no more than the card, with a diagonal step counted as one square.
-- A lob lands on the farthest free square that leaves it 2 or more, and keeps the rest of its card.
-- A ball hits whatever is in its way, and pays 1 for a smooth square, 2 for a rough one and 1 for a rebound. No other ball moves meanwhile.
-- A head-on hit passes all of the force to the ball that's in the way. A glancing hit or a wedge gives the shares, the headings and the order that NOTES.md describes.
-- Every throw comes to rest. No two balls ever share a square, and no ball is lost or changes sides.
+### Proved
+- **Throws.** Balls roll, land, rebound and hit each other by the rules here and in NOTES.md, and no force is ever created. Every throw comes to rest, with no ball lost and no two on one square.
+- **Ends.** The nearer side holds the end and scores as described above, and the farther side throws next while it has a ball. Neither side can throw out of turn, use a card twice or start anywhere but on a free starting square, and there always is one.
+- **Matches.** A score is the sum of the ends that a side took, and it wins exactly when that reaches 7. The right side opens each end, and every match that's won has a decisive throw.
+- **Previews and replays.** A throw goes through the same steps as its preview, and leaves the same match whether you watch it or skip it. The replay is given the steps of the decisive throw.
+- **Hints.** A hint is a throw that you may make. Both it and the champion's choice in the look back are the champion's throw for just that position.
+- **Looking back.** The look back has each throw as it was made. Using it changes nothing else in the game, and nor does declining to take throws back.
+- **Trying again.** Taking back restores exactly the match that stood before the throw that you're looking at, with that end's rival, and counts one retry.
+- **Changing the rival.** Choosing a rival changes nothing else, and takes effect with the next end. A rival's throw depends only on its level and on the end as it stands.
+- **Quitting.** Pressing q never by itself quits a match that has started and that neither side has won.
 
-**An end**
-- The side whose ball is nearest, by squared distance, holds the end, and the next nearest break a tie. It holds a point for each ball that beats all of the other side's, or one for a tie-break.
-- The other side throws next if it has a ball. If every ball ties, the sides take turns. An end goes on until both have thrown every card.
-- Neither side throws a card twice in an end, throws out of turn, or starts anywhere but on a free starting square.
-- There's always a free starting square, and the rival never runs out of throws to choose from while it has a card.
+Each proof is a `claim` beside the code that it's about. `stet prove --list-claims` prints them all in full.
 
-**A match**
-- A side's score is the sum of the finished ends that it took. It wins exactly when that reaches 7.
-- Each end is laid out from the match's ground number and its own. Whoever took an end opens the next, and after a level end the opening changes sides.
-- A match that's won has a decisive throw. Before that throw, the winner didn't hold enough points to reach 7. After it, and after every later throw, it did.
-- Pressing q never by itself quits a match that has started and that neither side has won. That it asks instead, and that no other key quits, is only tested.
+### Only tested
+- **The screen.** Drawing the pitch, the sidebar and the commentary is only tested, and so are the pacing and the details of a throw as it's shown, such as a lob's flight and the force that's left.
+- **The keys.** Apart from the rules above, it's only tested that each key and timer does the right thing. That includes which throw, rival or ground an arrow goes to, that q asks first, and that staying changes nothing.
+- **Help.** How long a hint shows, how hints are counted, and the scores and cards in the look back are only tested. So are where the champion's choice leaves the balls, whether it's the same as yours, and how many throws the question offers to take back.
+- **The grounds and the rivals' skill.** Tests check where the rough and the jack are put, that the novice only rolls straight, that the regular misses no points, and that each rival beats the one below.
+- **The terminal.** Tests check that it's put back afterwards, that a pipe or a file is refused, and that a repeated key doesn't hold up Ctrl-C on a screen that's waiting for you.
 
-**Changing the rival**
-- Choosing a rival with Up and Down changes nothing but that choice. The next end's layout and opener, and the score, follow the rules above whichever rival is chosen.
-- Starting a match or an end gives it the chosen rival, and leaves the earlier ends with theirs.
-- The rival's throw is worked out from just the end as it stands and that end's rival, so one that takes over throws as it would in any other match.
-- The keys and timers that play the match never change the choice of rival during an end, or once a side has won. The one exception is a y that takes throws back.
+The proofs don't rule out a panic in the interface or in the rival's planning. A few rules aren't proved, but are checked on every call as the program runs. The next end starts only once this one is over and nobody has won. Only a throw that's under way is finished, only a won match is replayed, and a match is rewound only to a point that it has reached.
 
-**Previews and replays**
-- A preview, a throw and a replay are each drawn from a *film*, which is the throw worked out step by step. A film has every step on the ground, in order, and ends where the throw really leaves the balls.
-- A wedge's step accounts for all of its force, as two equal shares and at most 1 that's lost. Putting that into a caption is only tested.
-- A throw plays the same film as its preview, and watching it leaves the same match as skipping it.
-- The replay starts the decisive throw's film from its beginning, and that film ends with the balls where the throw left them in the match. Playing it through is only tested.
+### Running the proofs and tests
+While you work, `stet test` runs the tests quickly. These two commands check everything, including the scripts in test/, and both have to pass before a change lands:
 
-**Hints, looking back and trying again**
-- A hint is the champion's throw for just that position, whatever you've asked for, thrown or taken back before. It's a throw that you may make, and it leaves the match as it is.
-- The champion's choice in the look back is likewise its throw for the end as it stood just before yours.
-- Rewinding a match to any earlier point gives exactly the match that stood there, whatever has been thrown since.
-- Taking throws back rewinds the match to just before the throw that the look back is on, and sets that throw up as it was really made. It brings back the rival that played that end, counts one retry, and leaves the count of hints as it is. Of the look back's keys, only the arrows go to another throw, so showing the champion's choice doesn't change which is taken back.
-- Opening the look back, using its keys and closing it change nothing else in the game. Nor does declining to take throws back, so the match, the counts and the chosen rival stay as they were.
-- When the look back goes to a throw, it has that throw as it was made, and the balls where it left them. Which throw each key goes to, and the scores and cards beside it, are only tested.
-
-## What's only tested
-- **The screen and keys:** drawing the pitch and a film, the sidebar, the commentary, the pacing, and that each key or timer does the right thing, including which rival or ground an arrow chooses, which rival the sidebar names, and that staying after q changes nothing.
-- **Help:** where the champion's choice leaves the balls in the look back and whether it's the same as yours, how long a hint shows, the counting of hints, and the number of throws in the question.
-- **Keeping up:** that asking again for a hint or the champion's choice is quick, and that no repeated key holds up Ctrl-C on a screen that's waiting for you.
-- **The terminal:** putting it back, and refusing input or output that's somewhere else.
-- **A film's details:** a lob's path through the air, the force that's shown, and which balls are said to move or be hit.
-- **The grounds:** where the rough and the jack are put.
-- **The rivals' skill:** that the novice only rolls straight, that the regular misses no points, and that each level beats the one below.
-
-The proofs don't rule out a panic in the interface or in the rival's planning. These rules are checked on every call as the program runs, and not proved:
-- The next end starts only once this one is over, and never after a side has won.
-- Only a throw that's under way is finished, and only a match that's been won is replayed.
-- A match is rewound only to a point that it has reached.
+    stet prove --thorough
+    stet test --thorough --scripts
 
 ## The code
+SPEC.md is the game's brief, and NOTES.md has the rules that must always hold and the finer ones that aren't given here.
+
 | In src/ | What they have |
 |-|-|
 | grid, ground, pitch, throw | Squares, gravel, the balls at rest, and a turn's choices |
 | motion, measure | How a throw plays out, and who lies nearer |
 | laws | What a throw has to do, written apart from motion for its claims |
 | end, contest, rival | Turns and cards, the match, and the computer's choice |
-| film, words | A throw as scenes, and their commentary |
+| film, replay | A throw as a series of scenes, and the decisive one as it's shown again |
+| app, setup | The interface's state, by how long each part lasts, and the throw that's being set up |
 | adviser | The champion's throw in your place, which is kept so that asking again is quick |
 | look_back | Which past throw is on the screen, or the champion's choice in its place |
-| app, view, sidebar, picture, rules, main | The interface |
+| controls | What each key and timer does |
+| view, sidebar, picture, rules | The layout, the column beside the pitch, the pitch itself, and the page of rules |
+| commentary, words | What's said below the pitch at each stage, and the sentences for it |
+| main | The command line, and taking over the terminal |
+
+| Tests | What they have |
+|-|-|
+| src/NAME.tests | The tests of the module with that name |
+| src/arguments.tests | The tests of the command line |
+| src/sketch.tests, src/moves.tests | Helpers that write a pitch as text, and that play throws without the screen |
+| src/play/ | Tests that type keys and read the screen, with a file for each subject. Their helpers are player, keys and reading |
+| test/ | Scripts that run the built program on a real terminal |

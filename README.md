@@ -77,8 +77,8 @@ A rule that's *proved* has been checked by the compiler for every possible case.
 
 ### Proved
 - **Throws.** Balls roll, land, rebound and hit each other by the rules here and in NOTES.md, and no force is ever created. Every throw comes to rest, with no ball lost and no two on one square.
-- **Ends.** The nearer side holds the end and scores as described above, and the farther side throws next while it has a ball. Neither side can throw out of turn, use a card twice or start anywhere but on a free starting square, and there always is one.
-- **Matches.** A score is the sum of the ends that a side took, and it wins exactly when that reaches 7. The right side opens each end, and every match that's won has a decisive throw.
+- **Ends.** The nearer side holds the end and scores as described above, and the farther side throws next while it has a ball. Neither side can throw out of turn, use a card twice or start anywhere but on a free starting square, of which there is always at least one.
+- **Matches.** A side's score is the sum of its points from the finished ends, and it wins exactly when that reaches 7. The right side opens each end, and every match that's won has a decisive throw.
 - **Previews and replays.** A throw goes through the same steps as its preview, and leaves the same match whether you watch it or skip it. The replay is given the steps of the decisive throw.
 - **Hints.** A hint is a throw that you may make. Both it and the champion's choice in the look back are the champion's throw for just that position.
 - **Looking back.** The look back has each throw as it was made. Using it changes nothing else in the game, and nor does declining to take throws back.
